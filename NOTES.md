@@ -1,0 +1,15 @@
+# Notes
+
+## Open questions
+- **Should equal tallies be "within" a tolerance of 0?** Their range is 0 to 0, which includes that tolerance, so the answer is undecided, as SPEC.md says. To test for equality, see whether the estimate is 0.
+- **What makes a key group?** SPEC.md doesn't say. Here it's the part of a key before its first separator, so each key is in just one group, and the groups' true gaps add up to the whole gap.
+- **What is "most central"?** Here it's the least total distance to the others.
+- **What does "rescaled" allow?** Here a tally is multiplied by a whole number, which is exact. For a fraction, both sides are multiplied.
+
+## Rules that must always hold
+1. Equal tallies are at a distance of exactly zero, whatever order their updates came in.
+2. The distance is the same in both directions.
+3. A comparison is undecided whenever the confidence range includes the tolerance.
+4. The range holds the true gap as often as its confidence says, for one differing key or for millions.
+5. The same settings give the same sketch on every machine and in every release, and sketches with different settings are never compared.
+6. No update is lost, rounded or wrapped. One that doesn't fit is refused, and changes nothing.
