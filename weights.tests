@@ -1,0 +1,59 @@
+// The weights of a few hundred keys in a few hundred rows.
+fn sample() -> List<Int> {
+  var weights = List<Int>()
+  for key in 0..400 {
+    print = fingerprint(1, "key {key}")
+    for row in 0..500 { weights.push(weight(print, row)) }
+  }
+
+  weights
+}
+
+// Whether `hits` is within four standard deviations of what's expected of `tries`.
+fn is_likely(hits: Int, tries: Int, chance: F64) -> Bool {
+  expected = F64(tries) * chance
+  (F64(hits) - expected).abs() <= 4.0 * (expected * (1.0 - chance)).sqrt()
+}
+
+test "weights follow the Cauchy distribution, from its middle to far out in both tails" {
+  weights = sample()
+  for units in [0.01, 0.3, 1.0, 3.0, 50.0, 82.0, 200.0, 3000.0] {
+    chance = 0.5 - units.atan() / pi
+    limit = units * F64(unit)
+    expect is_likely(weights.count(w => F64(w) > limit), weights.size, chance)
+    expect is_likely(weights.count(w => F64(w) < -limit), weights.size, chance)
+  }
+}
+
+test "a weight's sign says nothing about the next rows' or the next key's" {
+  weights = sample()
+  distance = each(1, 2, 3, 4, 500)
+  var agreeing = 0
+  for at in distance..weights.size {
+    agreeing += Int((weights[at] > 0) == (weights[at - distance] > 0))
+  }
+
+  expect is_likely(agreeing, weights.size - distance, 0.5)
+}
+
+test "the cells rise, mirror each other, and are never mistaken for the tail" {
+  for cell in tail_cells..cell_count - tail_cells {
+    expect cells[cell] != in_tail and cells[cell] == -cells[cell_count - 1 - cell]
+    expect cell == tail_cells or cells[cell] > cells[cell - 1]
+  }
+}
+
+test "the tail begins where the cells end, and reaches past a hundred billion units" {
+  expect cells[cell_count - tail_cells - 1] < tail_start
+  expect tail_weight(u64.max_value()) == -tail_start
+  expect tail_weight(0) / unit > 100_000_000_000
+}
+
+// These numbers came from a separate implementation, in Python.
+test "the weights are the ones that saved sketches were made with" {
+  expect fingerprint(7, "bolts") == 0xa86a_50a8_fb91_5d7b
+  expect List.filled_by(5, row => weight(fingerprint(7, "bolts"), row))
+    == [4887, -3385, -1912, 2381, -8952]
+  expect cells.sum(cell => Int(cell).abs()) == 46_998_446
+  expect sample().sum() == 3_513_032_234
+}
