@@ -1,0 +1,70 @@
+// A sketch, and the ways to change one. Its arithmetic is exact, so its counters depend only on the
+// tally, and not on the updates that led to it.
+
+part of tallygap
+
+import ./weights
+
+// With fewer rows, the highest confidences couldn't be met by any range.
+pub type Rows = Size where it >= 64
+
+// Two sketches can only be compared if these are the same. Four times the rows halves the error.
+pub data Settings { rows: Rows = 1024, seed: u64 = 0 }
+
+// The most that the sizes of a sketch's updates may add up to. It keeps every counter, and the
+// difference between any two, inside an i128.
+pub const max_volume: i128 = 10_000_000_000_000_000_000_000
+
+// The call would have taken a sketch past `max_volume`, and has changed nothing.
+pub data TooLarge {}
+
+TooLarge is Shown {
+  fn text(self) -> Text {
+    "the sizes of a sketch's updates can't add up to more than 10^22"
+  }
+}
+
+// Each row's counter is the sum, over all keys, of a key's quantity times its weight in that row.
+pub type Sketch {
+  pub readonly settings: Settings,
+  pub readonly volume: i128,  // The sum of the sizes of its updates.
+  counters: List<i128>,
+}
+  claim @counters.size == @settings.rows
+  claim 0 <= @volume <= max_volume
+  claim every counter in @counters {
+    -@volume * weights.max_weight <= counter <= @volume * weights.max_weight
+  }
+
+// Returns the sketch of an empty tally.
+pub fn Sketch.new(settings: Settings = Settings {}) -> Sketch {
+  claim result.settings == settings and result.volume == 0
+  claim every counter in result.counters { counter == 0 }
+
+  Sketch { settings, volume: 0, counters: List.filled(settings.rows, i128(0)) }
+}
+
+// Increases a key's quantity by `change`, or decreases it if that's negative.
+pub fn Sketch.add(edit self, key: [u8], change: Int) fails TooLarge {
+  claim fails == (old @volume + i128(change).abs() > max_volume)
+  claim if fails { identical(self, old self) }
+  claim if succeeds {
+    @settings == old @settings and @volume == old @volume + i128(change).abs()
+  }
+
+  claim if succeeds {
+    every row, counter in @counters {
+      counter == (old @counters)[row] + change * key_weight(@settings, key, row)
+    }
+  }
+
+  volume = @volume + i128(change).abs()
+  if volume > max_volume { fail TooLarge {} }
+
+  weights.project(edit @counters, weights.fingerprint(@settings.seed, key), change)
+  @volume = volume
+}
+
+spec fn key_weight(settings: Settings, key: [u8], row: Size) -> Int {
+  weights.weight(weights.fingerprint(settings.seed, key), row)
+}
