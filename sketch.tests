@@ -1,5 +1,4 @@
-// With so few keys, updates often meet.
-type Key = bolts | nuts | washers
+import ./helpers { Key }
 
 test "each counter is the weighted sum of the tally" (updates: List<(Key, Int)>, seed: u64) {
   // These leave each possible number of rows after the last full block.

@@ -3,4 +3,4 @@
 
 pub module
 
-part sketch
+part sketch, distance

@@ -1,0 +1,67 @@
+// How far apart two sketches are.
+
+part of tallygap
+
+import ./ranks
+
+// How often a range should hold the true gap, such as 0.99.
+pub type Confidence = F64 where 0.0 < it < 1.0
+
+pub const default_confidence: Confidence = 0.99
+
+// An estimate of a gap, and a confidence range around it that includes both of its ends.
+pub data Distance { estimate: i128, low: i128, high: i128 }
+
+// Two sketches were made with different settings, so their rows have nothing to do with each other.
+pub data Mismatch { ours: Settings, theirs: Settings }
+
+Mismatch is Shown {
+  fn text(self) -> Text {
+    "a sketch with {@ours.rows} rows and seed {@ours.seed} doesn't match one with "
+      + "{@theirs.rows} rows and seed {@theirs.seed}"
+  }
+}
+
+// Estimates the sum, over all keys, of the absolute difference between two tallies.
+pub fn Sketch.distance(self, other: Sketch, confidence: Confidence = default_confidence) -> Distance
+    fails Mismatch {
+  claim fails == (@settings != other.settings)
+  claim if succeeds { 0 <= result.low <= result.estimate <= result.high }
+  claim if succeeds {
+    if @counters == other.counters { result.high == 0 } else { result.low >= 1 }
+  }
+
+  check_match(@settings, other.settings)
+  summarize(row_gaps(@counters, other.counters), confidence)
+}
+
+fn check_match(ours: Settings, theirs: Settings) fails Mismatch {
+  if ours != theirs { fail Mismatch { ours, theirs } }
+}
+
+fn row_gaps(ours: [i128], theirs: [i128]) -> List<i128> {
+  require ours.size == theirs.size
+
+  List.filled_by(ours.size, row => (ours[row] - theirs[row]).abs())
+}
+
+// Each row's gap is a separate, rough measurement of the true one. Their tails are too heavy for a
+// mean to settle, so this takes the median.
+fn summarize(take gaps: List<i128>, confidence: Confidence) -> Distance {
+  require gaps.size > 0
+
+  gaps.sort()
+  spare = ranks.spare_rows(gaps.size, confidence)
+
+  // If any row differs then so do the tallies, and whole quantities are at least 1 apart.
+  least = min(gaps[gaps.size - 1], 1)
+  Distance {
+    estimate: max(in_units(gaps[gaps.size / 2]), least),
+    low: max(in_units(gaps[spare]), least),
+    high: max(in_units(gaps[gaps.size - 1 - spare]), least),
+  }
+}
+
+// The true gap is a whole number, so rounding a range's ends to the nearest one never leaves it
+// out.
+fn in_units(gap: i128) -> i128 { (gap + weights.unit / 2) / weights.unit }

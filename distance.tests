@@ -1,0 +1,86 @@
+import random
+import ./helpers { Key, sketch_of, small, true_gap }
+
+const zero = Distance { estimate: 0, low: 0, high: 0 }
+
+test "equal tallies are at zero, however their updates were ordered or divided" (
+  updates: List<(Key, Int)>,
+  seed: u64,
+) {
+  var others: List<(Key, Int)> = [(:nuts, 77), (:nuts, -77)]
+  for (key, change) in updates {
+    others.extend([(key, change / 3), (key, change - change / 3)])
+  }
+
+  var rng = random.new(seed)
+  rng.shuffle(edit others)
+
+  settings = Settings { ..small, seed }
+  expect sketch_of(updates, settings).distance(sketch_of(others, settings)) == zero
+}
+
+test "the distance is the same both ways, and is near the true gap" (
+  ours: List<(Key, Int)>,
+  theirs: List<(Key, Int)>,
+) {
+  (a, b) = (sketch_of(ours, Settings {}), sketch_of(theirs, Settings {}))
+  distance = a.distance(b, 0.999_999_999)
+  expect distance == b.distance(a, 0.999_999_999)
+
+  gap = true_gap(ours, theirs)
+  expect distance.low <= gap <= distance.high
+
+  // A usual range stays within a factor of 1.5 of the gap, apart from half a unit of rounding.
+  usual = a.distance(b)
+  expect 4 * gap <= 6 * usual.low + 3 and 2 * usual.high - 1 <= 3 * gap
+}
+
+test "one missing item is never rounded away" {
+  for seed in 0..200 {
+    settings = Settings { ..small, seed: u64(seed) }
+    expect sketch_of([(:bolts, 1)], settings).distance(Sketch(settings), 0.9999).low == 1
+  }
+}
+
+test "the estimate is the middle row, and the range is as many rows in from each end" {
+  gaps = List.filled_by(101, row => i128((row * 37 % 101) * weights.unit))
+  expect summarize(gaps, 0.95) == Distance { estimate: 50, low: 40, high: 60 }
+}
+
+expect in_units(6143) == 1 and in_units(6144) == 2
+
+test "sketches with different settings aren't compared" {
+  theirs = each(Settings { rows: 65 }, Settings { rows: 64, seed: 1 })
+  expect Sketch(small).distance(Sketch(theirs)) fails Mismatch { ours: small, theirs }
+}
+
+// The differences are all in one key, spread evenly, or a few large ones among many small.
+type Shape = single | even | skewed
+
+table Shape.change(self, key: Int) -> Int {
+  :single | 0 => 5000
+  :single | _ => 0
+  :even   | _ => if key % 2 == 0 { 100 } else { -100 }
+  :skewed | _ => 10_000 / ((key + 1) * (key + 1))
+}
+
+test "a 90% range misses about as often as it should, and the estimate leans neither way" {
+  shape = each(Shape.all)
+  var misses = 0, overestimates = 0
+  for seed in 0..500 {
+    settings = Settings { rows: 65, seed: u64(seed) }
+    var sketch = Sketch(settings), gap = 0
+    for key in 0..30 {
+      sketch.add("key {key}", shape.change(key))
+      gap += shape.change(key).abs()
+    }
+
+    distance = sketch.distance(Sketch(settings), 0.9)
+    misses += Int(not (distance.low <= gap <= distance.high))
+    overestimates += Int(distance.estimate > gap)
+  }
+
+  // With 65 rows, the range misses 8.2% of the time. These allow three standard deviations.
+  expect 23 <= misses <= 59
+  expect 217 <= overestimates <= 283
+}
