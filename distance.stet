@@ -65,3 +65,29 @@ fn summarize(take gaps: List<i128>, confidence: Confidence) -> Distance {
 // The true gap is a whole number, so rounding a range's ends to the nearest one never leaves it
 // out.
 fn in_units(gap: i128) -> i128 { (gap + weights.unit / 2) / weights.unit }
+
+// Where a gap stands against a tolerance.
+pub type Verdict = above | below | undecided
+
+// Says whether the gap is clearly above or clearly below `tolerance`.
+pub fn Distance.against(self, tolerance: i128) -> Verdict {
+  claim if @low <= tolerance <= @high { result == :undecided }
+  claim if @low <= @high {
+    (result == :above) == (tolerance < @low) and (result == :below) == (@high < tolerance)
+  }
+
+  if @low > tolerance { :above } else if @high < tolerance { :below } else { :undecided }
+}
+
+// Says whether the gap between two tallies is clearly above or clearly below `tolerance`.
+pub fn Sketch.compare(
+  self,
+  other: Sketch,
+  tolerance: i128,
+  confidence: Confidence = default_confidence,
+) -> Verdict fails Mismatch {
+  claim fails == (@settings != other.settings)
+  claim if succeeds { result == @distance(other, confidence).against(tolerance) }
+
+  @distance(other, confidence).against(tolerance)
+}

@@ -84,3 +84,28 @@ test "a 90% range misses about as often as it should, and the estimate leans nei
   expect 23 <= misses <= 59
   expect 217 <= overestimates <= 283
 }
+
+test "a tolerance is undecided anywhere in the range, including its ends" {
+  distance = Distance { estimate: 10, low: 8, high: 13 }
+  expect distance.against(7) == :above and distance.against(14) == :below
+  expect distance.against(each(8, 10, 13)) == :undecided
+}
+
+test "a comparison is only decided if the gap is well away from the tolerance" {
+  ours = sketch_of([(:bolts, 700), (:nuts, 100)], Settings {})
+  theirs = sketch_of([(:bolts, 100), (:washers, 300)], Settings {})
+  expect ours.compare(theirs, 700) == :above
+  expect ours.compare(theirs, 1000) == :undecided
+  expect ours.compare(theirs, 1400) == :below
+
+  // Asking to be surer widens the range.
+  expect ours.compare(theirs, 1400, confidence: 0.999_999_999_999_999) == :undecided
+}
+
+test "no tolerance at all catches one missing item, and is undecided for equal tallies" {
+  stock = sketch_of([(:bolts, 1_000_000)])
+  expect stock.compare(sketch_of([(:bolts, 999_999)]), 0) == :above
+  expect stock.compare(stock, 0) == :undecided and stock.compare(stock, 1) == :below
+}
+
+expect Sketch(small).compare(Sketch(), 5) fails Mismatch { .. }
