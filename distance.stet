@@ -87,7 +87,10 @@ pub fn Sketch.compare(
   confidence: Confidence = default_confidence,
 ) -> Verdict fails Mismatch {
   claim fails == (@settings != other.settings)
-  claim if succeeds { result == @distance(other, confidence).against(tolerance) }
+  claim if succeeds and @distance(other, confidence) returns range {
+    (result == :undecided) == (range.low <= tolerance <= range.high)
+      and (result == :above) == (tolerance < range.low)
+  }
 
   @distance(other, confidence).against(tolerance)
 }

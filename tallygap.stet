@@ -3,4 +3,4 @@
 
 pub module
 
-part sketch, distance
+part sketch, distance, proved
