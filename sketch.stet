@@ -65,6 +65,44 @@ pub fn Sketch.add(edit self, key: [u8], change: Int) fails TooLarge {
   @volume = volume
 }
 
+// Adds all of another tally to this one, as when each shard or each day has its own sketch.
+pub fn Sketch.merge(edit self, other: Sketch) fails Mismatch | TooLarge {
+  claim fails == (old @settings != other.settings or old @volume + other.volume > max_volume)
+  claim if fails { identical(self, old self) }
+  claim if succeeds {
+    @settings == old @settings and @volume == old @volume + other.volume
+  }
+
+  claim if succeeds {
+    every row, counter in @counters { counter == (old @counters)[row] + other.counters[row] }
+  }
+
+  check_match(@settings, other.settings)
+  volume = @volume + other.volume
+  if volume > max_volume { fail TooLarge {} }
+
+  for row in 0..@counters.size { @counters[row] += other.counters[row] }
+  @volume = volume
+}
+
+// Returns the sketch of this tally with every quantity multiplied by `factor`. To compare at a
+// ratio such as 3 to 2, scale both sides.
+pub fn Sketch.scaled(self, factor: Int) -> Sketch fails TooLarge {
+  claim fails == (@volume * i128(factor).abs() > max_volume)
+  claim if succeeds {
+    result.settings == @settings and result.volume == @volume * i128(factor).abs()
+  }
+
+  claim if succeeds {
+    every row, counter in result.counters { counter == @counters[row] * factor }
+  }
+
+  volume = @volume.checked_mul(i128(factor).abs()) else fail TooLarge {}
+  if volume > max_volume { fail TooLarge {} }
+
+  Sketch { settings: @settings, volume, counters: @counters.map(counter => counter * factor) }
+}
+
 spec fn key_weight(settings: Settings, key: [u8], row: Size) -> Int {
   weights.weight(weights.fingerprint(settings.seed, key), row)
 }

@@ -1,4 +1,4 @@
-import ./helpers { Key }
+import ./helpers { Key, sketch_of, small }
 
 test "each counter is the weighted sum of the tally" (updates: List<(Key, Int)>, seed: u64) {
   // These leave each possible number of rows after the last full block.
@@ -33,4 +33,45 @@ test "the largest changes cancel exactly" {
   var sketch = Sketch()
   for change in [Int.min_value(), Int.max_value(), 1] { sketch.add("", change) }
   expect sketch.counters == Sketch().counters
+}
+
+test "merging is the same as streaming both sets of updates into one sketch" (
+  first: List<(Key, Int)>,
+  second: List<(Key, Int)>,
+) {
+  var merged = sketch_of(first)
+  merged.merge(sketch_of(second))
+  expect merged == sketch_of(first + second)
+}
+
+test "a merge that's refused changes nothing" {
+  full = Sketch { ..sketch_of([(:bolts, 1)]), volume: max_volume - 1 }
+  var sketch = copy full
+  expect sketch.merge(sketch_of([(:nuts, 2)])) fails TooLarge {}
+  expect sketch.merge(sketch_of([(:nuts, 1)], Settings { ..small, seed: 1 })) fails Mismatch { .. }
+  expect sketch == full
+
+  sketch.merge(sketch_of([(:nuts, 1)]))
+  expect sketch.volume == max_volume
+}
+
+test "scaling is the same as streaming scaled updates" (updates: List<(Key, i32)>, factor: i32) {
+  plain = updates.map(((key, change)) => (key, Int(change)))
+  scaled = updates.map(((key, change)) => (key, Int(change) * factor))
+  expect sketch_of(plain).scaled(factor) == sketch_of(scaled)
+}
+
+test "tallies in pairs and in threes are equal once both are in single items" {
+  pairs = sketch_of([(:bolts, 30), (:nuts, 9)])
+  threes = sketch_of([(:nuts, 6), (:bolts, 20)])
+  expect pairs.distance(threes).estimate > 0
+  expect pairs.scaled(2).distance(threes.scaled(3)).estimate == 0
+}
+
+test "scaling can fill a sketch but not overfill it, and the fullest ones can be compared" {
+  full = sketch_of([(:bolts, 100_000_000_000)], Settings {}).scaled(100_000_000_000)
+  expect full.scaled(each(2, -2, Int.min_value())) fails TooLarge {}
+
+  distance = full.distance(full.scaled(-1))
+  expect distance.low <= 2 * max_volume <= distance.high
 }
