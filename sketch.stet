@@ -3,6 +3,8 @@
 
 part of tallygap
 
+import bytes { Bytes }
+import json { Json }
 import ./weights
 
 // With fewer rows, the highest confidences couldn't be met by any range.
@@ -35,6 +37,9 @@ pub type Sketch {
   claim every counter in @counters {
     -@volume * weights.max_weight <= counter <= @volume * weights.max_weight
   }
+
+// A reader tests the claims above, so it refuses a sketch whose size or counters are impossible.
+pub Sketch is Bytes, Json
 
 // Returns the sketch of an empty tally.
 pub fn Sketch.new(settings: Settings = Settings {}) -> Sketch {
