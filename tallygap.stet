@@ -3,4 +3,4 @@
 
 pub module
 
-part sketch, distance, proved
+part sketch, distance, groups, proved

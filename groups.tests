@@ -1,0 +1,89 @@
+import ./helpers { small }
+
+table Item | key: Str    | group: Str {
+  saw      | "tools/saw" | "tools"
+  awl      | "tools/a/b" | "tools"
+  red      | "paint/red" | "paint"
+  loose    | "tools"     | ""
+  rooted   | "/saw"      | ""
+}
+
+fn grouped(updates: [(Item, Int)], settings: Settings = small) -> GroupedSketch {
+  var sketch = GroupedSketch(settings)
+  for (item, change) in updates { sketch.add(item.key, change) }
+  sketch
+}
+
+fn plain(updates: [(Item, Int)]) -> Sketch {
+  var sketch = Sketch(small)
+  for (item, change) in updates { sketch.add(item.key, change) }
+  sketch
+}
+
+test "each group's gap is that of plain sketches of its keys, in both directions" (
+  ours: List<(Item, Int)>,
+  theirs: List<(Item, Int)>,
+) {
+  var expected = List<GroupGap>()
+  for group in ["", "paint", "tools"] {
+    a = plain(ours.filter(((item, _)) => item.group == group))
+    b = plain(theirs.filter(((item, _)) => item.group == group))
+    if a.counters != b.counters {
+      expected.push(GroupGap { group, distance: a.distance(b, 0.9) })
+    }
+  }
+
+  expected.sort_with((a, b) => a.distance.estimate > b.distance.estimate)
+  expect grouped(ours).split(grouped(theirs), 0.9) == expected
+  expect grouped(theirs).split(grouped(ours), 0.9) == expected
+}
+
+test "groups with the same gap are listed by name" {
+  sketch = grouped([(:saw, 1), (:red, -1), (:loose, 1)], Settings {})
+  expect sketch.split(GroupedSketch()).map(gap => gap.group) == ["", "paint", "tools"]
+}
+
+test "equal tallies have no group with a gap, even if only one ever saw a group" {
+  ours = grouped([(:red, 4), (:saw, 9), (:red, -4)])
+  expect ours.split(grouped([(:saw, 9)])).is_empty()
+}
+
+test "the groups make up the whole, and merge and scale as it does" (
+  first: List<(Item, Int)>,
+  second: List<(Item, Int)>,
+) {
+  var sketch = grouped(first)
+  expect sketch.whole() == plain(first)
+
+  sketch.merge(grouped(second))
+  expect sketch == grouped(first + second)
+  expect sketch.scaled(2) == grouped(first + second + first + second)
+}
+
+test "a call that would overfill a group, or the whole, is refused and changes nothing" {
+  full = grouped([(:saw, 1), (:red, 100_000_000_000)]).scaled(100_000_000_000)
+  var sketch = copy full
+  expect sketch.add("paint/blue", 1) fails TooLarge {}
+  expect sketch.merge(grouped([(:loose, 1), (:saw, 1), (:red, 1)])) fails TooLarge {}
+  expect sketch == full
+  expect sketch.scaled(2) fails TooLarge {}
+  expect sketch.whole() fails TooLarge {}
+}
+
+test "different settings are refused, even with no groups" {
+  var sketch = GroupedSketch(small)
+  expect sketch.split(GroupedSketch()) fails Mismatch { .. }
+  expect sketch.merge(GroupedSketch()) fails Mismatch { .. }
+}
+
+test "a grouped sketch arrives as it was sent" (updates: List<(Item, Int)>) {
+  sketch = grouped(updates)
+  expect bytes.try_decode<GroupedSketch>(bytes.encode(sketch)) == sketch
+  expect json.try_decode<GroupedSketch>(json.encode(sketch)) == sketch
+}
+
+test "a grouped sketch whose groups have other settings is refused" {
+  sent = json.encode(grouped([(:saw, 1)]))
+  changed = sent.replace(`"seed":0},"groups"`, `"seed":1},"groups"`)
+  expect changed != sent and json.try_decode<GroupedSketch>(changed) is none
+}
