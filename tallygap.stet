@@ -3,4 +3,4 @@
 
 pub module
 
-part sketch, distance, groups, proved
+part sketch, distance, groups, central, proved

@@ -1,0 +1,45 @@
+import ./helpers { Key, sketch_of, small, true_gap }
+
+fn with_bolts(quantities: [Int]) -> List<Sketch> {
+  quantities.map(quantity => sketch_of([(:bolts, quantity)], Settings {}))
+}
+
+expect most_central([]) is none
+expect most_central(with_bolts([5])) == 0
+expect most_central(with_bolts([5, 900])) == 0
+expect most_central(with_bolts([2000, 0, 1000, 200, 100])) == 3
+expect most_central(with_bolts([1, 7, 7, 7])) == 1
+expect most_central([Sketch(), Sketch(), Sketch(small)]) fails Mismatch { .. }
+
+test "a tally that most of the sketches share is always chosen" (
+  shared: List<(Key, Int)>,
+  first: List<(Key, Int)>,
+  second: List<(Key, Int)>,
+) {
+  tallies = [first, second, shared, shared, shared]
+  chosen = most_central(tallies.map(tally => sketch_of(tally))) else panic("there are sketches")
+  expect true_gap(tallies[chosen], shared) == 0
+}
+
+test "one far-off replica doesn't get another stray one chosen" {
+  tallies: List<List<(Key, Int)>> = [
+    [(:washers, 1_000_000_000)],
+    [(:nuts, 1000)],
+    [(:bolts, 1)],
+    [(:bolts, 2)],
+    [(:bolts, 3)],
+  ]
+
+  for seed in 0..100 {
+    settings = Settings { ..small, seed: u64(seed) }
+    expect most_central(tallies.map(tally => sketch_of(tally, settings))) is some(2..=4)
+  }
+}
+
+test "the chosen tally's true total is close to the least" (tallies: [List<(Key, i32)>; 4]) {
+  wide = tallies.map(tally => tally.map(((key, change)) => (key, Int(change))))
+  totals = wide.map(tally => wide.sum(other => true_gap(tally, other)))
+  chosen =
+    most_central(wide.map(tally => sketch_of(tally, Settings {}))) else panic("there are sketches")
+  expect totals.all(total => 2 * totals[chosen] <= 3 * total)
+}
