@@ -40,7 +40,8 @@ fn check_match(ours: Settings, theirs: Settings) fails Mismatch {
 }
 
 fn row_gaps(ours: [i128], theirs: [i128]) -> List<i128> {
-  require ours.size == theirs.size
+  proved require ours.size == theirs.size
+  proved require weights.have_room(ours), weights.have_room(theirs)
 
   List.filled_by(ours.size, row => (ours[row] - theirs[row]).abs())
 }

@@ -105,6 +105,10 @@ pub fn Sketch.scaled(self, factor: Int) -> Sketch fails TooLarge {
   volume = @volume.checked_mul(i128(factor).abs()) else fail TooLarge {}
   if volume > max_volume { fail TooLarge {} }
 
+  prove every counter in @counters {
+    -volume * weights.max_weight <= counter * factor <= volume * weights.max_weight
+  }
+
   Sketch { settings: @settings, volume, counters: @counters.map(counter => counter * factor) }
 }
 

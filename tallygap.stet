@@ -3,4 +3,7 @@
 
 pub module
 
+// Sketches come from other machines, so no index or sum may depend on their being honest.
+must only panic explicitly
+
 part sketch, distance, groups, central, proved

@@ -36,7 +36,8 @@ fn cell_weight(cell: Int) -> i32 {
   if not (tail_cells <= cell < cell_count - tail_cells) { return in_tail }
 
   angle = pi * ((F64(cell) + 0.5) / F64(cell_count) - 0.5)
-  i32((F64(unit) * angle.tan()).round().to_int() else panic("only the tails are unbounded"))
+  rounded = (F64(unit) * angle.tan()).round()
+  i32(rounded.to_int(-tail_start, tail_start) else panic("only the tails go further"))
 }
 
 // Stands for a key in all that follows. Each seed gives the keys unrelated fingerprints.
@@ -64,8 +65,14 @@ fn tail_weight(bits: u64) -> Weight {
   if bits % 2 == 0 { size } else { -size }
 }
 
+// Whether there's room in an i128 for these counters to take an update, or to be subtracted.
+pub spec fn have_room(counters: [i128]) -> Bool {
+  every counter in counters { -(1 << 124) <= counter <= 1 << 124 }
+}
+
 // Adds `change` times the key's weight in each row to that row's counter.
 pub fn project(edit counters: [i128], fingerprint: u64, change: Int) {
+  proved require have_room(counters)
   claim every row, counter in counters {
     counter == (old counters)[row] + change * weight(fingerprint, row)
   }
