@@ -62,7 +62,7 @@ Each of a sketch's rows is the sum of every key's quantity times a whole number 
 - A comparison is undecided exactly when the range includes the tolerance, and is above exactly when the whole range is.
 - A plain sketch's `add`, `merge` and `scaled` are exact. They're refused only for other settings or past the limit of 10^22, and then change nothing.
 - `distance`, `compare`, `merge`, `split` and `most_central` refuse sketches with different settings. A refused merge of grouped sketches changes nothing.
-- No index is out of range and no counter overflows.
+- No index is out of range, and no row of a sketch overflows.
 
 ## What's only tested
 - That the weights follow a Cauchy distribution and never change, that the estimate is the median, and that a range holds the true gap as often as it says.

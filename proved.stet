@@ -27,7 +27,6 @@ fn streamed(updates: [Update], settings: Settings) -> Sketch fails TooLarge {
 
   var sketch = Sketch(settings)
   for at, update in updates {
-    invariant sketch.settings == settings
     invariant sketch.volume == updates[..at].sum(done => max(done.change, -done.change))
     invariant every row, counter in sketch.counters {
       counter == projection(updates[..at], settings, row)
