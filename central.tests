@@ -11,6 +11,19 @@ expect most_central(with_bolts([2000, 0, 1000, 200, 100])) == 3
 expect most_central(with_bolts([1, 7, 7, 7])) == 1
 expect most_central([Sketch(), Sketch(), Sketch(small)]) fails Mismatch { .. }
 
+// Returns a sketch that has `few` units in just under half of its rows, and `most` in the rest.
+fn halves(few: Int, most: Int) -> Sketch {
+  counters = List.filled_by(64, row => i128(if row < 31 { few } else { most }) * weights.unit)
+  Sketch { settings: small, volume: 1, counters }
+}
+
+test "it's the estimates that are added up, and not the ends of their ranges" {
+  // By its estimates the second sketch is in the middle. The first one is by the ranges' high ends,
+  // and then by their low ends.
+  expect most_central([halves(500, 0), halves(0, 10), halves(1000, 20)]) == 1
+  expect most_central([halves(1, 0), halves(0, 10), halves(2, 20)]) == 1
+}
+
 test "a tally that most of the sketches share is always chosen" (
   shared: List<(Key, Int)>,
   first: List<(Key, Int)>,

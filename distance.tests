@@ -47,12 +47,34 @@ test "the estimate is the middle row, and the range is as many rows in from each
   expect summarize(gaps, 0.95) == Distance { estimate: 50, low: 40, high: 60 }
 }
 
+test "with an even number of rows, the estimate is the higher of the middle two" {
+  gaps = List.filled_by(100, row => i128((row * 37 % 100) * weights.unit))
+  expect summarize(gaps, 0.95) == Distance { estimate: 50, low: 39, high: 60 }
+}
+
+test "a distance and a comparison are 99% sure unless they're told otherwise" {
+  (ours, theirs) = (sketch_of([(:bolts, 1_000_000)], Settings {}), Sketch())
+  range = ours.distance(theirs, 0.99)
+  expect ours.distance(theirs) == range
+  expect ours.compare(theirs, range.low - 1) == :above
+  expect ours.compare(theirs, each(range.low, range.high)) == :undecided
+  expect ours.compare(theirs, range.high + 1) == :below
+
+  // These tallies do tell it from the confidences on either side.
+  expect ours.distance(theirs, each(0.985, 0.995)) != range
+}
+
+expect Confidence.of(each(0.0, 1.0, -0.5, 99.0, 0.0 / 0.0)) is none
+
 expect in_units(6143) == 1 and in_units(6144) == 2
 
 test "sketches with different settings aren't compared" {
   theirs = each(Settings { rows: 65 }, Settings { rows: 64, seed: 1 })
   expect Sketch(small).distance(Sketch(theirs)) fails Mismatch { ours: small, theirs }
 }
+
+expect "{Mismatch { ours: small, theirs: Settings { seed: 7 } }}"
+  == "a sketch with 64 rows and seed 0 doesn't match one with 1024 rows and seed 7"
 
 // The differences are all in one key, spread evenly, or a few large ones among many small.
 type Shape = single | even | skewed

@@ -38,6 +38,12 @@ test "each group's gap is that of plain sketches of its keys, in both directions
   expect grouped(theirs).split(grouped(ours), 0.9) == expected
 }
 
+test "a split is 99% sure unless it's told otherwise" {
+  (ours, theirs) = (grouped([(:saw, 1_000_000)], Settings {}), GroupedSketch())
+  expect ours.split(theirs) == ours.split(theirs, 0.99)
+  expect ours.split(theirs) != ours.split(theirs, each(0.985, 0.995))
+}
+
 test "groups with the same gap are listed by name" {
   sketch = grouped([(:saw, 1), (:red, -1), (:loose, 1)], Settings {})
   expect sketch.split(GroupedSketch()).map(gap => gap.group) == ["", "paint", "tools"]
@@ -60,6 +66,21 @@ test "the groups make up the whole, and merge and scale as it does" (
   expect sketch.scaled(2) == grouped(first + second + first + second)
 }
 
+test "scaling is the same as streaming scaled updates, whatever the factor's sign" (
+  updates: List<(Item, i32)>,
+  factor: i32,
+) {
+  unscaled = updates.map(((item, change)) => (item, Int(change)))
+  scaled = updates.map(((item, change)) => (item, Int(change) * factor))
+  expect grouped(unscaled).scaled(factor) == grouped(scaled)
+}
+
+test "merging a tally's negative cancels it" {
+  var sketch = grouped([(:saw, 9), (:red, -4)])
+  sketch.merge(sketch.scaled(-1))
+  expect sketch.split(GroupedSketch(small)).is_empty()
+}
+
 test "a call that would overfill a group, or the whole, is refused and changes nothing" {
   full = grouped([(:saw, 1), (:red, 100_000_000_000)]).scaled(100_000_000_000)
   var sketch = copy full
@@ -72,8 +93,9 @@ test "a call that would overfill a group, or the whole, is refused and changes n
 
 test "different settings are refused, even with no groups" {
   var sketch = GroupedSketch(small)
-  expect sketch.split(GroupedSketch()) fails Mismatch { .. }
-  expect sketch.merge(GroupedSketch()) fails Mismatch { .. }
+  theirs = each(Settings {}, Settings { ..small, seed: 1 })
+  expect sketch.split(GroupedSketch(theirs)) fails Mismatch { ours: small, theirs }
+  expect sketch.merge(GroupedSketch(theirs)) fails Mismatch { ours: small, theirs }
 }
 
 test "a grouped sketch arrives as it was sent" (updates: List<(Item, Int)>) {

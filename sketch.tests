@@ -1,5 +1,10 @@
 import ./helpers { Key, sketch_of, small }
 
+// README.md gives these numbers.
+expect Sketch().settings == Settings { rows: 1024, seed: 0 }
+expect max_volume == i128(Int(10).pow(11)) * Int(10).pow(11)
+expect Rows.of(63) is none and Rows.of(64) == 64
+
 test "each counter is the weighted sum of the tally" (updates: List<(Key, Int)>, seed: u64) {
   // These leave each possible number of rows after the last full block.
   settings = Settings { rows: each(64, 65, 66, 67), seed }
