@@ -7,14 +7,24 @@ part of tallygap
 // A sketch for each group of a tally's keys. It grows with the number of groups.
 pub type GroupedSketch { pub readonly settings: Settings, groups: Map<Text, Sketch> }
   claim every _, sketch in @groups { sketch.settings == @settings }
+  claim every group, _ in @groups { not group.has('/') }
+  claim @groups.size > 0 or @settings.rows <= max_rows_without_groups
 
+// A group has a counter for each row, so a message with one is as long as the sketch that it
+// describes. A few bytes with none could ask for any amount of memory, were it not for this limit,
+// which is 16 MiB of counters.
+const max_rows_without_groups = 1 << 20
+
+// A reader tests the claims above, and those of each group's sketch.
 pub GroupedSketch is Bytes, Json
 
 pub data GroupGap { group: Text, distance: Distance }
 
 // Returns the sketch of an empty tally.
 pub fn GroupedSketch.new(settings: Settings = Settings {}) -> GroupedSketch {
-  GroupedSketch { settings, groups: Map() }
+  var groups = Map<Text, Sketch>()
+  if settings.rows > max_rows_without_groups { groups[""] = Sketch(settings) }
+  GroupedSketch { settings, groups }
 }
 
 fn group_of(key: Str) -> Str {

@@ -109,3 +109,50 @@ test "a grouped sketch whose groups have other settings is refused" {
   changed = sent.replace(`"seed":0},"groups"`, `"seed":1},"groups"`)
   expect changed != sent and json.try_decode<GroupedSketch>(changed) is none
 }
+
+test "a group whose name no key could give is refused" {
+  sent = grouped([(:saw, 1)])
+  expect json.try_decode<GroupedSketch>(json.encode(sent).replace("tools", "to.ls")) is not none
+  expect bytes.try_decode<GroupedSketch>(bytes.encode(sent).replace("tools", "to.ls")) is not none
+
+  name = each("to/ls", "/ools", "tool/")
+  expect json.try_decode<GroupedSketch>(json.encode(sent).replace("tools", name)) is none
+  expect bytes.try_decode<GroupedSketch>(bytes.encode(sent).replace("tools", name)) is none
+}
+
+test "a group that's named twice is refused, so that neither is lost" {
+  sent = grouped([(:saw, 1), (:red, 2)])
+  expect json.try_decode<GroupedSketch>(json.encode(sent).replace("tools", "paint")) is none
+  expect bytes.try_decode<GroupedSketch>(bytes.encode(sent).replace("tools", "paint")) is none
+}
+
+// This is sent as a GroupedSketch is, but can hold what one can't.
+data Forged is Bytes, Json { settings: Settings, groups: Map<Text, Sketch> = Map() }
+
+test "a few bytes can't ask for more than 2^20 rows" {
+  rows = each(1_048_576, 1_048_577, 4_000_000_000_000)
+  sent = Forged { settings: Settings { rows } }
+  is_allowed = rows == 1_048_576
+  expect (json.try_decode<GroupedSketch>(json.encode(sent)) is not none) == is_allowed
+  expect (bytes.try_decode<GroupedSketch>(bytes.encode(sent)) is not none) == is_allowed
+}
+
+expect json.try_decode<GroupedSketch>(`{"settings":{"rows":4000000000000,"seed":0},"groups":{}}`)
+  is none
+
+test "a small group doesn't vouch for more rows than it has" {
+  groups = grouped([(:saw, 1)]).groups
+  sent = Forged { settings: Settings { rows: 4_000_000_000_000 }, groups }
+  expect json.try_decode<GroupedSketch>(json.encode(sent)) is none
+  expect bytes.try_decode<GroupedSketch>(bytes.encode(sent)) is none
+}
+
+test "an empty tally with more than 2^20 rows still arrives" {
+  sketch = GroupedSketch(Settings { rows: 1_048_577 })
+  expect bytes.try_decode<GroupedSketch>(bytes.encode(sketch)) == sketch
+}
+
+test "a grouped sketch that was cut short is refused" {
+  sent = bytes.encode(grouped([(:saw, 1), (:red, 2)]))
+  for size in 0..sent.size { expect bytes.try_decode<GroupedSketch>(sent[..size]) is none }
+}
