@@ -1,0 +1,32 @@
+// The files in golden/ were written by the first version of this package. Other machines may still
+// run it, so if one of these tests fails, mend the code and leave the files as they are.
+const plain_bytes: [u8] = embed "golden/plain.bin"
+const plain_json: Str = embed "golden/plain.json"
+const grouped_bytes: [u8] = embed "golden/grouped.bin"
+const grouped_json: Str = embed "golden/grouped.json"
+
+const golden_settings = Settings { rows: 65, seed: 0xfedc_ba98_7654_3210 }
+
+const golden_updates: List<(Text, Int)> = [
+  ("tools/saw", Int.max_value()),
+  ("paint/grün", -7),
+  ("", 3),
+]
+
+test "a sketch is made, written and read as it was in the first version" {
+  var sketch = Sketch(golden_settings)
+  for (key, change) in golden_updates { sketch.add(key, change) }
+
+  expect bytes.encode(sketch) == plain_bytes and json.encode(sketch) == plain_json
+  expect bytes.try_decode<Sketch>(plain_bytes) == sketch
+  expect json.try_decode<Sketch>(plain_json) == sketch
+}
+
+test "a grouped sketch is made, written and read as it was in the first version" {
+  var sketch = GroupedSketch(golden_settings)
+  for (key, change) in golden_updates { sketch.add(key, change) }
+
+  expect bytes.encode(sketch) == grouped_bytes and json.encode(sketch) == grouped_json
+  expect bytes.try_decode<GroupedSketch>(grouped_bytes) == sketch
+  expect json.try_decode<GroupedSketch>(grouped_json) == sketch
+}
