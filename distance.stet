@@ -31,8 +31,35 @@ pub fn Sketch.distance(self, other: Sketch, confidence: Confidence = default_con
     if @counters == other.counters { result.high == 0 } else { result.low >= 1 }
   }
 
+  // The estimate is the median of the rows' readings, and the range is as far in from each end.
+  spec values = readings(differences(@counters, other.counters))
+  spec spare = ranks.spare_rows(@settings.rows, confidence)
+  claim if succeeds { has_rank(values, result.estimate, @settings.rows / 2) }
+  claim if succeeds { has_rank(values, result.low, spare) }
+  claim if succeeds { has_rank(values, result.high, @settings.rows - 1 - spare) }
+
   check_match(@settings, other.settings)
   summarize(row_gaps(@counters, other.counters), confidence)
+}
+
+spec fn differences(ours: [i128], theirs: [i128]) -> [Int] {
+  range_list(0, min(ours.size, theirs.size)).map(row => (ours[row] - theirs[row]).abs())
+}
+
+// What each row says that the gap is. None says 0 unless they all do.
+spec fn readings(gaps: [Int]) -> [Int] {
+  least = if gaps.all(gap => gap == 0) { 0 } else { 1 }
+  gaps.map(gap => reading(gap, least))
+}
+
+// The nearest whole number of units, with a half going up, but no less than `least`.
+spec fn reading(gap: Int, least: Int) -> Int {
+  max(gap / weights.unit + if 2 * (gap % weights.unit) >= weights.unit { 1 } else { 0 }, least)
+}
+
+// Whether `value` would be at position `rank` if the values were sorted.
+spec fn has_rank(values: [Int], value: Int, rank: Int) -> Bool {
+  values.count(other => other < value) <= rank < values.count(other => other <= value)
 }
 
 fn check_match(ours: Settings, theirs: Settings) fails Mismatch {
@@ -50,17 +77,43 @@ fn row_gaps(ours: [i128], theirs: [i128]) -> List<i128> {
 // mean to settle, so this takes the median.
 fn summarize(take gaps: List<i128>, confidence: Confidence) -> Distance {
   require gaps.size > 0
+  proved require every gap in gaps { gap >= 0 }
+  spec values = readings(old gaps)
+  spec rows = old gaps.size
+  claim has_rank(values, result.estimate, rows / 2)
+  claim has_rank(values, result.low, ranks.spare_rows(rows, confidence))
+  claim has_rank(values, result.high, rows - 1 - ranks.spare_rows(rows, confidence))
 
   gaps.sort()
   spare = ranks.spare_rows(gaps.size, confidence)
 
   // If any row differs then so do the tallies, and whole quantities are at least 1 apart.
   least = min(gaps[gaps.size - 1], 1)
+  prove values == (old gaps).map(gap => reading(gap, least))
+  proof sorting_ranks(old gaps, gaps, least, gaps.size / 2)
+  proof sorting_ranks(old gaps, gaps, least, spare)
+  proof sorting_ranks(old gaps, gaps, least, gaps.size - 1 - spare)
   Distance {
     estimate: max(in_units(gaps[gaps.size / 2]), least),
     low: max(in_units(gaps[spare]), least),
     high: max(in_units(gaps[gaps.size - 1 - spare]), least),
   }
+}
+
+proof fn sorting_ranks(gaps: [Int], sorted: [Int], least: Int, rank: Int) {
+  require is_permutation(sorted, gaps), 0 <= rank < sorted.size
+  require every at in 0..sorted.size { sorted[at] >= 0 }
+  require every at in 0..rank { sorted[at] <= sorted[rank] }
+  require every at in rank..sorted.size { sorted[rank] <= sorted[at] }
+  claim has_rank(gaps.map(gap => reading(gap, least)), reading(sorted[rank], least), rank)
+
+  value = reading(sorted[rank], least)
+  prove sorted[rank..].count(gap => reading(gap, least) < value) == 0
+  prove sorted[..rank + 1].count(gap => reading(gap, least) <= value) == rank + 1
+  prove sorted.count(gap => reading(gap, least) < value) <= rank
+  prove sorted.count(gap => reading(gap, least) <= value) > rank
+  prove gaps.count(gap => reading(gap, least) < value) <= rank
+  prove gaps.count(gap => reading(gap, least) <= value) > rank
 }
 
 // The true gap is a whole number, so rounding a range's ends to the nearest one never leaves it
