@@ -22,31 +22,95 @@ pub data GroupGap { group: Text, distance: Distance }
 
 // Returns the sketch of an empty tally.
 pub fn GroupedSketch.new(settings: Settings = Settings {}) -> GroupedSketch {
+  claim result.settings == settings
+  claim every _, sketch in result.groups { sketch.volume == 0 }
+
   var groups = Map<Text, Sketch>()
   if settings.rows > max_rows_without_groups { groups[""] = Sketch(settings) }
   GroupedSketch { settings, groups }
 }
 
+// A group that has had no updates counts as an empty one.
+spec fn volume_in(groups: Map<Text, Sketch>, group: Str) -> Int {
+  if groups.get(group) is some(sketch) { sketch.volume } else { 0 }
+}
+
+spec fn counter_in(groups: Map<Text, Sketch>, group: Str, row: Int) -> Int {
+  if groups.get(group) is some(sketch) { sketch.counters.get(row) else 0 } else { 0 }
+}
+
+spec fn total_counter(groups: Map<Text, Sketch>, row: Int) -> Int {
+  groups.values().sum(sketch => sketch.counters.get(row) else 0)
+}
+
 fn group_of(key: Str) -> Str {
+  claim not result.has('/')
+  claim if key.has('/') { (result.bytes + ['/']).is_prefix_of(key.bytes) } else { result == "" }
+
   (group, rest) = key.cut('/')
   if rest is none { "" } else { group }
 }
 
 // Increases a key's quantity by `change`, or decreases it if that's negative.
 pub fn GroupedSketch.add(edit self, key: Str, change: Int) fails TooLarge {
+  claim fails == (volume_in(old @groups, group_of(key)) + i128(change).abs() > max_volume)
+  claim if fails { identical(self, old self) }
+  claim @settings == old @settings
+
+  // The key's group takes the whole update, and no other group changes.
+  claim if succeeds {
+    every group: Text {
+      share = if group == group_of(key) { change } else { 0 }
+      volume_in(@groups, group) == volume_in(old @groups, group) + i128(share).abs()
+        and every row in 0..@settings.rows {
+          counter_in(@groups, group, row)
+            == counter_in(old @groups, group, row) + share * key_weight(@settings, key, row)
+        }
+    }
+  }
+
   edit sketch = @groups.get_or_insert_by(group_of(key), () => Sketch(@settings))
   sketch.add(key, change)
 }
 
 // Adds all of another tally to this one.
 pub fn GroupedSketch.merge(edit self, other: GroupedSketch) fails Mismatch | TooLarge {
+  claim fails
+    == (old @settings != other.settings or any group, sketch in other.groups {
+      volume_in(old @groups, group) + sketch.volume > max_volume
+    })
+
   claim if fails { identical(self, old self) }
+  claim @settings == old @settings
+  claim if succeeds {
+    every group: Text {
+      volume_in(@groups, group) == volume_in(old @groups, group) + volume_in(other.groups, group)
+        and every row in 0..@settings.rows {
+          counter_in(@groups, group, row)
+            == counter_in(old @groups, group, row) + counter_in(other.groups, group, row)
+        }
+    }
+  }
 
   check_match(@settings, other.settings)
 
   // Any group may be refused, so none is kept until they've all been merged.
   var merged = copy @groups
   for group, sketch in other.groups {
+    invariant every name: Text {
+      volume_in(merged, name)
+        == volume_in(@groups, name)
+          + if _rest.has(name) { 0 } else { volume_in(other.groups, name) }
+    }
+
+    invariant every name: Text {
+      every row in 0..@settings.rows {
+        counter_in(merged, name, row)
+          == counter_in(@groups, name, row)
+            + if _rest.has(name) { 0 } else { counter_in(other.groups, name, row) }
+      }
+    }
+
     merged.get_or_insert_by(group, () => Sketch(@settings)).merge(sketch)
   }
 
@@ -55,6 +119,17 @@ pub fn GroupedSketch.merge(edit self, other: GroupedSketch) fails Mismatch | Too
 
 // Returns the sketch of this tally with every quantity multiplied by `factor`.
 pub fn GroupedSketch.scaled(self, factor: Int) -> GroupedSketch fails TooLarge {
+  claim fails == any _, sketch in @groups { sketch.volume * i128(factor).abs() > max_volume }
+  claim if succeeds { result.settings == @settings }
+  claim if succeeds {
+    every group: Text {
+      volume_in(result.groups, group) == volume_in(@groups, group) * i128(factor).abs()
+        and every row in 0..@settings.rows {
+          counter_in(result.groups, group, row) == counter_in(@groups, group, row) * factor
+        }
+    }
+  }
+
   var groups = Map<Text, Sketch>()
   for group, sketch in @groups { groups[group] = sketch.scaled(factor) }
   GroupedSketch { settings: @settings, groups }
@@ -62,6 +137,14 @@ pub fn GroupedSketch.scaled(self, factor: Int) -> GroupedSketch fails TooLarge {
 
 // Returns the sketch of the whole tally, just as a plain Sketch of the same updates would be.
 pub fn GroupedSketch.whole(self) -> Sketch fails TooLarge {
+  spec volume = @groups.values().sum(sketch => sketch.volume)
+  claim never panics
+  claim fails == (volume > max_volume)
+  claim if succeeds { result.settings == @settings and result.volume == volume }
+  claim if succeeds {
+    every row, counter in result.counters { counter == total_counter(@groups, row) }
+  }
+
   var whole = Sketch(@settings)
   for _, sketch in @groups {
     whole.merge(sketch) catch Mismatch(_) { panic("every group has the same settings") }
