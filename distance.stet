@@ -31,15 +31,25 @@ pub fn Sketch.distance(self, other: Sketch, confidence: Confidence = default_con
     if @counters == other.counters { result.high == 0 } else { result.low >= 1 }
   }
 
-  // The estimate is the median of the rows' readings, and the range is as far in from each end.
-  spec values = readings(differences(@counters, other.counters))
-  spec spare = ranks.spare_rows(@settings.rows, confidence)
-  claim if succeeds { has_rank(values, result.estimate, @settings.rows / 2) }
-  claim if succeeds { has_rank(values, result.low, spare) }
-  claim if succeeds { has_rank(values, result.high, @settings.rows - 1 - spare) }
+  claim if succeeds {
+    is_summary(
+      result,
+      differences(@counters, other.counters),
+      ranks.spare_rows(@settings.rows, confidence),
+    )
+  }
 
   check_match(@settings, other.settings)
   summarize(row_gaps(@counters, other.counters), confidence)
+}
+
+// The estimate is the median of the rows' readings, or the higher of the middle two. The range
+// leaves out `spare` of them at each end.
+spec fn is_summary(distance: Distance, gaps: [Int], spare: Int) -> Bool {
+  values = readings(gaps)
+  has_rank(values, distance.estimate, gaps.size / 2)
+    and has_rank(values, distance.low, spare)
+    and has_rank(values, distance.high, gaps.size - 1 - spare)
 }
 
 spec fn differences(ours: [i128], theirs: [i128]) -> [Int] {
@@ -78,18 +88,14 @@ fn row_gaps(ours: [i128], theirs: [i128]) -> List<i128> {
 fn summarize(take gaps: List<i128>, confidence: Confidence) -> Distance {
   require gaps.size > 0
   proved require every gap in gaps { gap >= 0 }
-  spec values = readings(old gaps)
-  spec rows = old gaps.size
-  claim has_rank(values, result.estimate, rows / 2)
-  claim has_rank(values, result.low, ranks.spare_rows(rows, confidence))
-  claim has_rank(values, result.high, rows - 1 - ranks.spare_rows(rows, confidence))
+  claim is_summary(result, old gaps, ranks.spare_rows(old gaps.size, confidence))
 
   gaps.sort()
   spare = ranks.spare_rows(gaps.size, confidence)
 
   // If any row differs then so do the tallies, and whole quantities are at least 1 apart.
   least = min(gaps[gaps.size - 1], 1)
-  prove values == (old gaps).map(gap => reading(gap, least))
+  prove readings(old gaps) == (old gaps).map(gap => reading(gap, least))
   proof sorting_ranks(old gaps, gaps, least, gaps.size / 2)
   proof sorting_ranks(old gaps, gaps, least, spare)
   proof sorting_ranks(old gaps, gaps, least, gaps.size - 1 - spare)

@@ -161,17 +161,73 @@ pub fn GroupedSketch.split(
   confidence: Confidence = default_confidence,
 ) -> List<GroupGap> fails Mismatch {
   claim fails == (@settings != other.settings)
+  claim if succeeds {
+    are_the_gaps(result, self, other, ranks.spare_rows(@settings.rows, confidence))
+  }
+
+  claim if succeeds { result.all_distinct(gap => gap.group) }
+  claim if succeeds { result.strictly_sorted(is_listed_before) }
 
   check_match(@settings, other.settings)
 
   empty = Sketch(@settings)
   var gaps = List<GroupGap>()
-  for group in Set.of(@groups.keys() + other.groups.keys()) {
+  names = Set.of(@groups.keys() + other.groups.keys())
+  for group in names {
+    invariant every gap in gaps { not _rest.has(gap.group) }
+    invariant gaps.all_distinct(gap => gap.group)
+    invariant every name: Text {
+      gaps.any(gap => gap.group == name) == (differs_in(self, other, name) and not _rest.has(name))
+    }
+
+    invariant every gap in gaps {
+      is_summary(
+        gap.distance,
+        differences_in(self, other, gap.group),
+        ranks.spare_rows(@settings.rows, confidence),
+      )
+    }
+
     ours = @groups.get(group) else empty
-    distance = ours.distance(other.groups.get(group) else empty, confidence)
+    theirs = other.groups.get(group) else empty
+    prove differences(ours.counters, theirs.counters) == differences_in(self, other, group)
+    prove (ours.counters != theirs.counters) == differs_in(self, other, group)
+    distance = ours.distance(theirs, confidence)
     if distance.estimate > 0 { gaps.push(GroupGap { group, distance }) }
   }
 
   gaps.sort_by(gap => (-gap.distance.estimate, gap.group[..]))
   gaps
+}
+
+// Whether these are just the groups that differ, each with the distance that `Sketch.distance`
+// claims for that group's counters.
+spec fn are_the_gaps(
+  gaps: [GroupGap],
+  ours: GroupedSketch,
+  theirs: GroupedSketch,
+  spare: Int,
+) -> Bool {
+  every group: Text {
+    gaps.any(gap => gap.group == group) == differs_in(ours, theirs, group)
+  }
+    and every gap in gaps {
+      is_summary(gap.distance, differences_in(ours, theirs, gap.group), spare)
+    }
+}
+
+spec fn differs_in(ours: GroupedSketch, theirs: GroupedSketch, group: Str) -> Bool {
+  any row in 0..ours.settings.rows {
+    counter_in(ours.groups, group, row) != counter_in(theirs.groups, group, row)
+  }
+}
+
+spec fn differences_in(ours: GroupedSketch, theirs: GroupedSketch, group: Str) -> [Int] {
+  range_list(0, ours.settings.rows)
+    .map(row => (counter_in(ours.groups, group, row) - counter_in(theirs.groups, group, row)).abs())
+}
+
+spec fn is_listed_before(first: GroupGap, second: GroupGap) -> Bool {
+  first.distance.estimate > second.distance.estimate
+    or (first.distance.estimate == second.distance.estimate and first.group < second.group)
 }
