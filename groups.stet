@@ -61,7 +61,8 @@ pub fn GroupedSketch.add(edit self, key: Str, change: Int) fails TooLarge {
   claim if succeeds {
     every group: Text {
       share = if group == group_of(key) { change } else { 0 }
-      volume_in(@groups, group) == volume_in(old @groups, group) + i128(share).abs()
+      @groups.has(group) == ((old @groups).has(group) or group == group_of(key))
+        and volume_in(@groups, group) == volume_in(old @groups, group) + i128(share).abs()
         and every row in 0..@settings.rows {
           counter_in(@groups, group, row)
             == counter_in(old @groups, group, row) + share * key_weight(@settings, key, row)
@@ -84,7 +85,9 @@ pub fn GroupedSketch.merge(edit self, other: GroupedSketch) fails Mismatch | Too
   claim @settings == old @settings
   claim if succeeds {
     every group: Text {
-      volume_in(@groups, group) == volume_in(old @groups, group) + volume_in(other.groups, group)
+      @groups.has(group) == ((old @groups).has(group) or other.groups.has(group))
+        and volume_in(@groups, group)
+          == volume_in(old @groups, group) + volume_in(other.groups, group)
         and every row in 0..@settings.rows {
           counter_in(@groups, group, row)
             == counter_in(old @groups, group, row) + counter_in(other.groups, group, row)
@@ -97,6 +100,10 @@ pub fn GroupedSketch.merge(edit self, other: GroupedSketch) fails Mismatch | Too
   // Any group may be refused, so none is kept until they've all been merged.
   var merged = copy @groups
   for group, sketch in other.groups {
+    invariant every name: Text {
+      merged.has(name) == (@groups.has(name) or (other.groups.has(name) and not _rest.has(name)))
+    }
+
     invariant every name: Text {
       volume_in(merged, name)
         == volume_in(@groups, name)
@@ -123,7 +130,8 @@ pub fn GroupedSketch.scaled(self, factor: Int) -> GroupedSketch fails TooLarge {
   claim if succeeds { result.settings == @settings }
   claim if succeeds {
     every group: Text {
-      volume_in(result.groups, group) == volume_in(@groups, group) * i128(factor).abs()
+      result.groups.has(group) == @groups.has(group)
+        and volume_in(result.groups, group) == volume_in(@groups, group) * i128(factor).abs()
         and every row in 0..@settings.rows {
           counter_in(result.groups, group, row) == counter_in(@groups, group, row) * factor
         }

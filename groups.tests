@@ -156,3 +156,11 @@ test "a grouped sketch that was cut short is refused" {
   sent = bytes.encode(grouped([(:saw, 1), (:red, 2)]))
   for size in 0..sent.size { expect bytes.try_decode<GroupedSketch>(sent[..size]) is none }
 }
+
+test "a tally that was grouped, merged and rescaled is at zero from one that was just streamed" {
+  var sketch = grouped([(:saw, 5), (:red, -2), (:loose, 8)])
+  sketch.merge(grouped([(:loose, -4), (:awl, 1)]).scaled(2))
+  streamed: List<(Item, Int)> = [(:awl, -6), (:red, 6), (:saw, -15)]
+  expect sketch.scaled(-3).split(grouped(streamed)).is_empty()
+  expect sketch.whole().scaled(-3).distance(plain(streamed)).high == 0
+}

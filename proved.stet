@@ -1,59 +1,88 @@
 // The laws that span several calls. This file is only here for its proofs, and users can't import
-// it.
+// it. The lemmas that they use are in proofs/.
 
 part of tallygap
 
-data Update { key: List<u8>, change: Int }
+// Every way to come by a Sketch, other than receiving one.
+type History =
+  | empty
+  | added(History, List<u8>, Int)
+  | merged(History, History)
+  | scaled(History, Int)
+  | whole(GroupedHistory)
 
-// A key's quantity after some updates.
-spec fn quantity(updates: [Update], key: [u8]) -> Int {
-  updates.sum(update => if update.key == key { update.change } else { 0 })
-}
+// Every way to come by a GroupedSketch, other than receiving one.
+type GroupedHistory =
+  | empty
+  | added(GroupedHistory, Text, Int)
+  | merged(GroupedHistory, GroupedHistory)
+  | scaled(GroupedHistory, Int)
 
-spec fn are_equal_tallies(ours: [Update], theirs: [Update]) -> Bool {
-  every update in ours + theirs { quantity(ours, update.key) == quantity(theirs, update.key) }
-}
-
-spec fn projection(updates: [Update], settings: Settings, row: Size) -> Int {
-  updates.sum(update => update.change * key_weight(settings, update.key, row))
-}
-
-fn streamed(updates: [Update], settings: Settings) -> Sketch fails TooLarge {
-  claim fails == (updates.sum(update => max(update.change, -update.change)) > max_volume)
-  claim if succeeds { result.settings == settings }
-  claim if succeeds {
-    every row, counter in result.counters { counter == projection(updates, settings, row) }
-  }
-
-  var sketch = Sketch(settings)
-  for at, update in updates {
-    invariant sketch.volume == updates[..at].sum(done => max(done.change, -done.change))
-    invariant every row, counter in sketch.counters {
-      counter == projection(updates[..at], settings, row)
-    }
-
-    sketch.add(update.key, update.change)
-  }
-
-  sketch
-}
-
-// Equal tallies are at a distance of exactly zero, however their updates were ordered or divided.
-fn equal_tallies_are_at_zero(
-  ours: [Update],
-  theirs: [Update],
+// Equal tallies are at a distance of exactly zero, however they were ordered, divided, merged,
+// rescaled or grouped.
+pub proof fn equal_tallies_are_at_zero(
+  ours: History,
+  theirs: History,
   settings: Settings,
   confidence: Confidence,
-) -> Distance {
-  proved require are_equal_tallies(ours, theirs)
-  claim if succeeds { result == Distance { estimate: 0, low: 0, high: 0 } }
-
-  (a, b) = (streamed(ours, settings), streamed(theirs, settings))
-  prove every row in 0..settings.rows { a.counters[row] == b.counters[row] } by {
-    equal_tallies_project_alike(ours, theirs, settings, row)
+) {
+  require are_equal_tallies(ours.updates(), theirs.updates())
+  claim if ours.replay(settings) returns a and theirs.replay(settings) returns b {
+    a.distance(b, confidence) == Distance { estimate: 0, low: 0, high: 0 }
   }
 
-  a.distance(b, confidence)
+  if ours.replay(settings) returns a and theirs.replay(settings) returns b {
+    prove every row in 0..settings.rows { a.counters[row] == b.counters[row] } by {
+      equal_tallies_project_alike(ours.updates(), theirs.updates(), settings, row)
+    }
+  }
+}
+
+// A split never lists a group in which the tallies are equal, whatever the other groups hold.
+pub proof fn equal_groups_are_not_listed(
+  ours: GroupedHistory,
+  theirs: GroupedHistory,
+  group: Text,
+  settings: Settings,
+  confidence: Confidence,
+) {
+  require are_equal_tallies(in_group(ours.updates(), group), in_group(theirs.updates(), group))
+  claim if ours.replay(settings) returns a and theirs.replay(settings) returns b {
+    not a.split(b, confidence).any(gap => gap.group == group)
+  }
+
+  if ours.replay(settings) returns a and theirs.replay(settings) returns b {
+    prove every row in 0..settings.rows {
+      counter_in(a.groups, group, row) == counter_in(b.groups, group, row)
+    } by {
+      equal_tallies_project_alike(
+        in_group(ours.updates(), group),
+        in_group(theirs.updates(), group),
+        settings,
+        row,
+      )
+    }
+  }
+}
+
+pub proof fn equal_tallies_split_into_nothing(
+  ours: GroupedHistory,
+  theirs: GroupedHistory,
+  settings: Settings,
+  confidence: Confidence,
+) {
+  require are_equal_tallies(ours.updates(), theirs.updates())
+  claim if ours.replay(settings) returns a and theirs.replay(settings) returns b {
+    a.split(b, confidence).is_empty()
+  }
+
+  if ours.replay(settings) returns a
+      and theirs.replay(settings) returns b
+      and a.split(b, confidence) returns gaps
+      and gaps.first() is some(gap) {
+    equal_tallies_have_equal_groups(ours.updates(), theirs.updates(), gap.group)
+    equal_groups_are_not_listed(ours, theirs, gap.group, settings, confidence)
+  }
 }
 
 pub proof fn distance_is_symmetric(a: Sketch, b: Sketch, confidence: Confidence) {
@@ -73,83 +102,150 @@ pub proof fn split_is_symmetric(a: GroupedSketch, b: GroupedSketch, confidence: 
   }
 }
 
-proof fn gaps_are_found_both_ways(
-  a: GroupedSketch,
-  b: GroupedSketch,
-  there: [GroupGap],
-  back: [GroupGap],
-  spare: Int,
-) {
-  require a.settings == b.settings
-  require are_the_gaps(there, a, b, spare), are_the_gaps(back, b, a, spare)
-  claim every gap in there { back.has(gap) }
+// Makes a history's calls.
+fn History.replay(self, settings: Settings) -> Sketch fails Mismatch | TooLarge {
+  claim if @fits() { succeeds }
+  claim if succeeds {
+    result.settings == settings and is_sketch_of(result, @updates())
+  }
 
-  prove every gap in there { back.has(gap) } by {
-    prove there.any(other => other.group == gap.group)
-    prove differs_in(a, b, gap.group)
-    prove differs_in(b, a, gap.group)
-    prove differences_in(a, b, gap.group) == differences_in(b, a, gap.group)
-    prove back.any(other => other.group == gap.group)
-    if back.first_where(other => other.group == gap.group) is some(other) {
-      summary_is_unique(gap.distance, other.distance, differences_in(a, b, gap.group), spare)
-      prove other == gap
+  match self {
+    :empty => Sketch(settings)
+    :added(earlier, key, change) => {
+      var sketch = earlier.replay(settings)
+      sketch.add(key, change)
+      sketch
+    }
+    :merged(first, second) => {
+      var sketch = first.replay(settings)
+      sketch.merge(second.replay(settings))
+      sketch
+    }
+    :scaled(earlier, factor) => {
+      proof scaling_is_linear(earlier.updates(), factor, settings)
+      earlier.replay(settings).scaled(factor)
+    }
+    :whole(grouped) => {
+      sketch = grouped.replay(settings)
+      proof groups_make_the_whole(sketch, grouped.updates())
+      sketch.whole()
     }
   }
 }
 
-proof fn summary_is_unique(a: Distance, b: Distance, gaps: [Int], spare: Int) {
-  require is_summary(a, gaps, spare), is_summary(b, gaps, spare)
-  claim a == b
-
-  rank_is_unique(readings(gaps), a.estimate, b.estimate, gaps.size / 2)
-  rank_is_unique(readings(gaps), a.low, b.low, spare)
-  rank_is_unique(readings(gaps), a.high, b.high, gaps.size - 1 - spare)
-}
-
-proof fn rank_is_unique(values: [Int], a: Int, b: Int, rank: Int) {
-  require has_rank(values, a, rank), has_rank(values, b, rank)
-  claim a == b
-}
-
-spec fn without_key(updates: [Update], key: [u8]) -> [Update] {
-  updates.filter(update => update.key != key)
-}
-
-// One key's updates add its quantity times its weight, wherever they come among the others.
-proof fn one_key_apart(updates: [Update], key: [u8], settings: Settings, row: Size) {
-  claim projection(updates, settings, row)
-    == projection(without_key(updates, key), settings, row)
-      + quantity(updates, key) * key_weight(settings, key, row)
-}
-
-proof fn other_keys_are_kept(updates: [Update], key: [u8], other: [u8]) {
-  require key != other
-  claim quantity(without_key(updates, key), other) == quantity(updates, other)
-}
-
-// Takes the keys away one at a time.
-proof fn equal_tallies_project_alike(
-  ours: [Update],
-  theirs: [Update],
-  settings: Settings,
-  row: Size,
-) {
-  require are_equal_tallies(ours, theirs)
-  claim projection(ours, settings, row) == projection(theirs, settings, row)
-  decreases ours.size + theirs.size
-
-  if (ours + theirs).first() is some(first) {
-    one_key_apart(ours, first.key, settings, row)
-    one_key_apart(theirs, first.key, settings, row)
-    our_rest = without_key(ours, first.key)
-    their_rest = without_key(theirs, first.key)
-    prove every update in our_rest + their_rest {
-      quantity(our_rest, update.key) == quantity(their_rest, update.key)
-    } by {
-      other_keys_are_kept(ours, first.key, update.key)
-      other_keys_are_kept(theirs, first.key, update.key)
-    }
-
-    equal_tallies_project_alike(our_rest, their_rest, settings, row)
+fn GroupedHistory.replay(self, settings: Settings) -> GroupedSketch fails Mismatch | TooLarge {
+  claim if @fits() { succeeds }
+  claim if succeeds {
+    result.settings == settings and is_grouped_sketch_of(result, @updates())
   }
+
+  proof groups_are_no_larger(@updates())
+  match self {
+    :empty => GroupedSketch(settings)
+    :added(earlier, key, change) => {
+      proof one_update_is_in_one_group(key, change, settings)
+      proof groups_join(earlier.updates(), [Update { key: key.bytes, change }], settings)
+      var sketch = earlier.replay(settings)
+      sketch.add(key, change)
+      sketch
+    }
+    :merged(first, second) => {
+      proof groups_join(first.updates(), second.updates(), settings)
+      var sketch = first.replay(settings)
+      sketch.merge(second.replay(settings))
+      sketch
+    }
+    :scaled(earlier, factor) => {
+      proof groups_scale(earlier.updates(), factor, settings)
+      earlier.replay(settings).scaled(factor)
+    }
+  }
+}
+
+spec data Update { key: List<u8>, change: Int }
+
+// The tally that a history stands for, as a list of changes with no limit on their sizes.
+spec fn History.updates(self) -> [Update] {
+  match self {
+    :empty => []
+    :added(earlier, key, change) => earlier.updates() + [Update { key, change }]
+    :merged(first, second) => first.updates() + second.updates()
+    :scaled(earlier, factor) => times(earlier.updates(), factor)
+    :whole(grouped) => grouped.updates()
+  }
+}
+
+spec fn GroupedHistory.updates(self) -> [Update] {
+  match self {
+    :empty => []
+    :added(earlier, key, change) => earlier.updates() + [Update { key: key.bytes, change }]
+    :merged(first, second) => first.updates() + second.updates()
+    :scaled(earlier, factor) => times(earlier.updates(), factor)
+  }
+}
+
+// Whether the tally is within the limit at every stage.
+spec fn History.fits(self) -> Bool {
+  volume_of(@updates()) <= max_volume and match self {
+    :empty => true
+    :added(earlier, _, _) => earlier.fits()
+    :merged(first, second) => first.fits() and second.fits()
+    :scaled(earlier, _) => earlier.fits()
+    :whole(grouped) => grouped.fits()
+  }
+}
+
+spec fn GroupedHistory.fits(self) -> Bool {
+  volume_of(@updates()) <= max_volume and match self {
+    :empty => true
+    :added(earlier, _, _) => earlier.fits()
+    :merged(first, second) => first.fits() and second.fits()
+    :scaled(earlier, _) => earlier.fits()
+  }
+}
+
+spec fn times(updates: [Update], factor: Int) -> [Update] {
+  updates.map(update => Update { key: update.key, change: update.change * factor })
+}
+
+spec fn group_name(key: [u8]) -> [u8] {
+  if key.find('/') is some(slash) { key[..slash] } else { [] }
+}
+
+spec fn in_group(updates: [Update], group: [u8]) -> [Update] {
+  updates.filter(update => group_name(update.key) == group)
+}
+
+spec fn volume_of(updates: [Update]) -> Int { updates.sum(update => update.change.abs()) }
+
+// A key's quantity after some updates.
+spec fn quantity(updates: [Update], key: [u8]) -> Int {
+  updates.sum(update => if update.key == key { update.change } else { 0 })
+}
+
+spec fn are_equal_tallies(ours: [Update], theirs: [Update]) -> Bool {
+  every update in ours + theirs { quantity(ours, update.key) == quantity(theirs, update.key) }
+}
+
+spec fn projection(updates: [Update], settings: Settings, row: Int) -> Int {
+  updates.sum(update => update.change * key_weight(settings, update.key, row))
+}
+
+spec fn is_sketch_of(sketch: Sketch, updates: [Update]) -> Bool {
+  sketch.volume == volume_of(updates) and every row, counter in sketch.counters {
+    counter == projection(updates, sketch.settings, row)
+  }
+}
+
+spec fn is_grouped_sketch_of(sketch: GroupedSketch, updates: [Update]) -> Bool {
+  every update in updates {
+    any group, _ in sketch.groups { group == group_name(update.key) }
+  }
+    and every group: Text {
+      volume_in(sketch.groups, group) == volume_of(in_group(updates, group))
+        and every row in 0..sketch.settings.rows {
+          counter_in(sketch.groups, group, row)
+            == projection(in_group(updates, group), sketch.settings, row)
+        }
+    }
 }

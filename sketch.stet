@@ -112,6 +112,8 @@ pub fn Sketch.scaled(self, factor: Int) -> Sketch fails TooLarge {
   Sketch { settings: @settings, volume, counters: @counters.map(counter => counter * factor) }
 }
 
-spec fn key_weight(settings: Settings, key: [u8], row: Size) -> Int {
+spec fn key_weight(settings: Settings, key: [u8], row: Int) -> Int {
+  // A proof's lists and numbers have no limits, but no real key or row is outside these.
+  if key.size > Size.max_items() or not (0 <= row < settings.rows) { return 0 }
   weights.weight(weights.fingerprint(settings.seed, key), row)
 }
