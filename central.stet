@@ -9,14 +9,58 @@ pub fn most_central(sketches: [Sketch]) -> Int? fails Mismatch {
   claim if succeeds { (result is none) == sketches.is_empty() }
   claim if succeeds and result is some(position) { 0 <= position < sketches.size }
 
+  // No sketch has a lower total, and none before it has the same.
+  spec direct = estimates_among(sketches)
+  claim if succeeds and result is some(position) {
+    every other in 0..sketches.size {
+      total_from(direct, position) <= total_from(direct, other)
+        and (position <= other or total_from(direct, position) < total_from(direct, other))
+    }
+  }
+
   for sketch in sketches { check_match(sketches[0].settings, sketch.settings) }
 
   var estimates = pairwise_estimates(sketches)
+  prove every from in 0..sketches.size { estimates[from] == direct[from] }
+  prove estimates == direct
   take_shortcuts(edit estimates)
+  prove every from in 0..sketches.size { estimates[from].sum() == total_from(direct, from) } by {
+    prove estimates[from]
+      == range_list(0, direct.size).map(to => shortest(direct, from, to, direct.size))
+  }
+
   estimates.find_min_by(row => total_of(row))
 }
 
+// For each two sketches, the median reading, which `Sketch.distance` claims as its estimate.
+spec fn estimates_among(sketches: [Sketch]) -> [[Int]] {
+  sketches.map(a => sketches.map(b => estimate_between(a, b)))
+}
+
+spec fn estimate_between(a: Sketch, b: Sketch) -> Int {
+  values = readings(differences(a.counters, b.counters))
+  values.first_where(value => has_rank(values, value, values.size / 2)) else 0
+}
+
+spec fn total_from(direct: [[Int]], from: Int) -> Int {
+  range_list(0, direct.size).sum(to => shortest(direct, from, to, direct.size))
+}
+
+// The shortest way from one sketch to another, if it may go through any of the first `stops`.
+spec fn shortest(direct: [[Int]], from: Int, to: Int, stops: Int) -> Int {
+  claim result >= 0
+
+  if stops <= 0 { return max(direct.get(from)?.get(to) else 0, 0) }
+  via = stops - 1
+  min(
+    shortest(direct, from, to, via),
+    shortest(direct, from, via, via) + shortest(direct, via, to, via),
+  )
+}
+
 fn total_of(estimates: [i128]) -> i128 {
+  claim result == estimates.sum()
+
   var total: i128 = 0
   for estimate in estimates { total = plus(total, estimate) }
   total
@@ -26,10 +70,45 @@ fn total_of(estimates: [i128]) -> i128 {
 fn plus(a: i128, b: i128) -> i128 { a.checked_add(b) else panic("a sum of estimates fits") }
 
 fn pairwise_estimates(sketches: [Sketch]) -> List<List<i128>> fails Mismatch {
+  proved require every sketch in sketches { sketch.settings == sketches[0].settings }
+  claim succeeds
+    and result.size == sketches.size
+    and every row in result { row.size == sketches.size }
+  claim if succeeds {
+    every a in 0..sketches.size {
+      every b in 0..sketches.size {
+        result[a][b] == estimate_between(sketches[a], sketches[b]) and result[a][b] >= 0
+      }
+    }
+  }
+
+  prove every sketch in sketches { estimate_between(sketch, sketch) == 0 } by {
+    estimate_is_zero_for_equals(sketch, sketch)
+  }
+
   var estimates = List.filled(sketches.size, List.filled(sketches.size, i128(0)))
   for a in 0..sketches.size {
+    invariant every i in 0..sketches.size {
+      every j in 0..sketches.size {
+        estimates[i][j] >= 0
+          and estimates[i][j]
+            == if max(i, j) < a { estimate_between(sketches[i], sketches[j]) } else { 0 }
+      }
+    }
+
     for b in 0..a {
+      invariant every i in 0..sketches.size {
+        every j in 0..sketches.size {
+          is_done = max(i, j) < a or (max(i, j) == a and min(i, j) < b)
+          estimates[i][j] >= 0
+            and estimates[i][j]
+              == if is_done { estimate_between(sketches[i], sketches[j]) } else { 0 }
+        }
+      }
+
       estimate = sketches[a].distance(sketches[b]).estimate
+      proof estimate_is_the_median(sketches[a], sketches[b], estimate)
+      proof estimate_is_symmetric(sketches[a], sketches[b])
       estimates[a][b] = estimate
       estimates[b][a] = estimate
     }
@@ -44,10 +123,37 @@ fn pairwise_estimates(sketches: [Sketch]) -> List<List<i128>> fails Mismatch {
 // the others, and a replica that's plainly off to one side is then sometimes chosen.
 fn take_shortcuts(edit estimates: List<List<i128>>) {
   proved require every row in estimates { row.size == estimates.size }
+  proved require every row in estimates {
+    every estimate in row { estimate >= 0 }
+  }
+
+  spec direct = old estimates
+  spec count = old estimates.size
+  claim estimates.size == count and every row in estimates { row.size == count }
+  claim every i in 0..count {
+    every j in 0..count { estimates[i][j] == shortest(direct, i, j, count) }
+  }
 
   for via in 0..estimates.size {
+    invariant every i in 0..count {
+      every j in 0..count { estimates[i][j] == shortest(direct, i, j, via) }
+    }
+
     for from in 0..estimates.size {
+      invariant every i in 0..count {
+        every j in 0..count {
+          estimates[i][j] == shortest(direct, i, j, via + Int(i < from))
+        }
+      }
+
       for to in 0..estimates.size {
+        invariant every i in 0..count {
+          every j in 0..count {
+            estimates[i][j] == shortest(direct, i, j, via + Int(i < from or (i == from and j < to)))
+          }
+        }
+
+        proof one_more_stop(direct, from, to, via)
         estimates[from][to] =
           min(estimates[from][to], plus(estimates[from][via], estimates[via][to]))
       }

@@ -6,4 +6,4 @@ pub module
 // Sketches come from other machines, so no index or sum may depend on their being honest.
 must only panic explicitly
 
-part sketch, distance, groups, central, proved, proofs/symmetry, proofs/tallies
+part sketch, distance, groups, central, proved, proofs/centrality, proofs/symmetry, proofs/tallies
