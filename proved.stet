@@ -102,6 +102,20 @@ pub proof fn split_is_symmetric(a: GroupedSketch, b: GroupedSketch, confidence: 
   }
 }
 
+// If more than half of the sketches agree, a stray one is never chosen, whatever the strays hold.
+pub proof fn a_majority_is_most_central(sketches: [Sketch], shared: Sketch) {
+  require 2 * sketches.count(sketch => sketch.counters == shared.counters) > sketches.size
+  claim if most_central(sketches) returns some(chosen) {
+    sketches[chosen].counters == shared.counters
+  }
+
+  if most_central(sketches) returns some(chosen)
+      and sketches[chosen].counters != shared.counters
+      and sketches.find_where(sketch => sketch.counters == shared.counters) is some(member) {
+    a_stray_has_a_higher_total(sketches, member, chosen)
+  }
+}
+
 // Makes a history's calls.
 fn History.replay(self, settings: Settings) -> Sketch fails Mismatch | TooLarge {
   claim if @fits() { succeeds }

@@ -46,3 +46,119 @@ proof fn one_more_stop(direct: [[Int]], from: Int, to: Int, via: Int) {
     shortest(direct, from, via, via) + shortest(direct, via, to, via),
   )
 }
+
+proof fn estimate_is_positive_for_others(a: Sketch, b: Sketch) {
+  require a.settings == b.settings, a.counters != b.counters
+  claim estimate_between(a, b) >= 1
+
+  gaps = differences(a.counters, b.counters)
+  values = readings(gaps)
+  prove not gaps.all(gap => gap == 0)
+  prove every value in values { value >= 1 }
+  rank_is_taken(values, values.size / 2, 0, values.sum())
+}
+
+// Counts up from `low` to the value that has this rank.
+proof fn rank_is_taken(values: [Int], rank: Int, low: Int, high: Int) {
+  require values.count(value => value < low) <= rank < values.size
+  require every value in values { value <= high }
+  claim any value in values { has_rank(values, value, rank) }
+  decreases high - low
+
+  if has_rank(values, low, rank) {
+    ranked_value_is_there(values, low, rank)
+  } else {
+    prove values.count(value => value < low + 1) == values.count(value => value <= low)
+    prove low < high
+    rank_is_taken(values, rank, low + 1, high)
+  }
+}
+
+proof fn shortest_is_zero_for_equals(sketches: [Sketch], from: Int, to: Int, stops: Int) {
+  require every sketch in sketches { sketch.settings == sketches[0].settings }
+  require 0 <= from < sketches.size, 0 <= to < sketches.size, 0 <= stops <= sketches.size
+  claim (shortest(estimates_among(sketches), from, to, stops) == 0)
+    == (sketches[from].counters == sketches[to].counters)
+  decreases stops
+
+  if stops > 0 {
+    shortest_is_zero_for_equals(sketches, from, to, stops - 1)
+    shortest_is_zero_for_equals(sketches, from, stops - 1, stops - 1)
+    shortest_is_zero_for_equals(sketches, stops - 1, to, stops - 1)
+  } else if sketches[from].counters == sketches[to].counters {
+    estimate_is_zero_for_equals(sketches[from], sketches[to])
+  } else {
+    estimate_is_positive_for_others(sketches[from], sketches[to])
+  }
+}
+
+proof fn shortest_is_symmetric(sketches: [Sketch], from: Int, to: Int, stops: Int) {
+  require 0 <= from < sketches.size, 0 <= to < sketches.size, 0 <= stops <= sketches.size
+  claim shortest(estimates_among(sketches), from, to, stops)
+    == shortest(estimates_among(sketches), to, from, stops)
+  decreases stops
+
+  if stops > 0 {
+    shortest_is_symmetric(sketches, from, to, stops - 1)
+    shortest_is_symmetric(sketches, from, stops - 1, stops - 1)
+    shortest_is_symmetric(sketches, stops - 1, to, stops - 1)
+  } else {
+    estimate_is_symmetric(sketches[from], sketches[to])
+  }
+}
+
+// The triangle inequality.
+proof fn no_detour_is_shorter(direct: [[Int]], from: Int, via: Int, to: Int, stops: Int) {
+  require 0 <= via < stops
+  claim shortest(direct, from, to, stops)
+    <= shortest(direct, from, via, stops) + shortest(direct, via, to, stops)
+  decreases stops
+
+  last = stops - 1
+  one_more_stop(direct, from, to, last)
+  one_more_stop(direct, from, via, last)
+  one_more_stop(direct, via, to, last)
+  if via < last {
+    no_detour_is_shorter(direct, from, via, to, last)
+    no_detour_is_shorter(direct, from, via, last, last)
+    no_detour_is_shorter(direct, last, via, to, last)
+  }
+}
+
+// Moving from a stray to the majority saves the way between them for each of the majority, and
+// costs at most that for each of the rest.
+proof fn a_stray_has_a_higher_total(sketches: [Sketch], member: Int, stray: Int) {
+  require every sketch in sketches { sketch.settings == sketches[0].settings }
+  require 0 <= member < sketches.size, 0 <= stray < sketches.size
+  require sketches[stray].counters != sketches[member].counters
+  require 2 * sketches.count(sketch => sketch.counters == sketches[member].counters) > sketches.size
+  claim total_from(estimates_among(sketches), member) < total_from(estimates_among(sketches), stray)
+
+  direct = estimates_among(sketches)
+  count = sketches.size
+  between = shortest(direct, stray, member, count)
+  shortest_is_zero_for_equals(sketches, stray, member, count)
+  shortest_is_symmetric(sketches, stray, member, count)
+  changes = sketches.map(sketch => if sketch.counters == sketches[member].counters {
+    -between
+  } else {
+    between
+  })
+
+  prove every to in 0..count {
+    shortest(direct, member, to, count) <= shortest(direct, stray, to, count) + changes[to]
+  } by {
+    shortest_is_zero_for_equals(sketches, member, to, count)
+    shortest_is_symmetric(sketches, member, to, count)
+    no_detour_is_shorter(direct, member, stray, to, count)
+    no_detour_is_shorter(direct, stray, to, member, count)
+  }
+
+  prove changes.sum()
+    == between
+      * (count - 2 * sketches.count(sketch => sketch.counters == sketches[member].counters))
+  prove changes.sum() < 0
+  prove range_list(0, count).sum(to => changes[to]) == changes.sum()
+  prove total_from(direct, member)
+    <= total_from(direct, stray) + range_list(0, count).sum(to => changes[to])
+}
