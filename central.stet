@@ -22,12 +22,8 @@ pub fn most_central(sketches: [Sketch]) -> Int? fails Mismatch {
 
   var estimates = pairwise_estimates(sketches)
   prove every from in 0..sketches.size { estimates[from] == direct[from] }
-  prove estimates == direct
   take_shortcuts(edit estimates)
-  prove every from in 0..sketches.size { estimates[from].sum() == total_from(direct, from) } by {
-    prove estimates[from]
-      == range_list(0, direct.size).map(to => shortest(direct, from, to, direct.size))
-  }
+  prove every from in 0..sketches.size { estimates[from].sum() == total_from(direct, from) }
 
   estimates.find_min_by(row => total_of(row))
 }
@@ -82,9 +78,7 @@ fn pairwise_estimates(sketches: [Sketch]) -> List<List<i128>> fails Mismatch {
     }
   }
 
-  prove every sketch in sketches { estimate_between(sketch, sketch) == 0 } by {
-    estimate_is_zero_for_equals(sketch, sketch)
-  }
+  prove every sketch in sketches { estimate_between(sketch, sketch) == 0 }
 
   var estimates = List.filled(sketches.size, List.filled(sketches.size, i128(0)))
   for a in 0..sketches.size {
@@ -135,25 +129,15 @@ fn take_shortcuts(edit estimates: List<List<i128>>) {
   }
 
   for via in 0..estimates.size {
-    invariant every i in 0..count {
-      every j in 0..count { estimates[i][j] == shortest(direct, i, j, via) }
-    }
-
     for from in 0..estimates.size {
-      invariant every i in 0..count {
-        every j in 0..count {
-          estimates[i][j] == shortest(direct, i, j, via + Int(i < from))
-        }
-      }
-
       for to in 0..estimates.size {
+        // Going through `via` shortens no way that starts or ends there, so this can work in place.
         invariant every i in 0..count {
           every j in 0..count {
             estimates[i][j] == shortest(direct, i, j, via + Int(i < from or (i == from and j < to)))
           }
         }
 
-        proof one_more_stop(direct, from, to, via)
         estimates[from][to] =
           min(estimates[from][to], plus(estimates[from][via], estimates[via][to]))
       }

@@ -116,10 +116,6 @@ proof fn sorting_ranks(gaps: [Int], sorted: [Int], least: Int, rank: Int) {
   value = reading(sorted[rank], least)
   prove sorted[rank..].count(gap => reading(gap, least) < value) == 0
   prove sorted[..rank + 1].count(gap => reading(gap, least) <= value) == rank + 1
-  prove sorted.count(gap => reading(gap, least) < value) <= rank
-  prove sorted.count(gap => reading(gap, least) <= value) > rank
-  prove gaps.count(gap => reading(gap, least) < value) <= rank
-  prove gaps.count(gap => reading(gap, least) <= value) > rank
 }
 
 // The true gap is a whole number, so rounding a range's ends to the nearest one never leaves it

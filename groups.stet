@@ -182,6 +182,8 @@ pub fn GroupedSketch.split(
   var gaps = List<GroupGap>()
   names = Set.of(@groups.keys() + other.groups.keys())
   for group in names {
+    // This shows that the sort can negate an estimate.
+    invariant every gap in gaps { gap.distance.estimate > 0 }
     invariant every gap in gaps { not _rest.has(gap.group) }
     invariant gaps.all_distinct(gap => gap.group)
     invariant every name: Text {

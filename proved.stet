@@ -97,7 +97,7 @@ pub proof fn split_is_symmetric(a: GroupedSketch, b: GroupedSketch, confidence: 
   if a.split(b, confidence) returns there and b.split(a, confidence) returns back {
     spare = ranks.spare_rows(a.settings.rows, confidence)
     gaps_are_found_both_ways(a, b, there, back, spare)
-    gaps_are_found_both_ways(b, a, back, there, spare)
+    gaps_are_found_both_ways(b, a, back, there, spare)  // So the two lists have the same members.
     same_members_sorted(there, back, is_listed_before)
   }
 }

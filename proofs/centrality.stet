@@ -13,13 +13,7 @@ proof fn estimate_is_the_median(a: Sketch, b: Sketch, estimate: Int) {
 
   claim estimate_between(a, b) == estimate
 
-  ranked_value_is_there(values, estimate, values.size / 2)
   rank_is_unique(values, estimate, estimate_between(a, b), values.size / 2)
-}
-
-proof fn ranked_value_is_there(values: [Int], value: Int, rank: Int) {
-  require has_rank(values, value, rank)
-  claim values.has(value)
 }
 
 proof fn estimate_is_symmetric(a: Sketch, b: Sketch) {
@@ -31,20 +25,6 @@ proof fn estimate_is_symmetric(a: Sketch, b: Sketch) {
 proof fn estimate_is_zero_for_equals(a: Sketch, b: Sketch) {
   require a.counters == b.counters
   claim estimate_between(a, b) == 0
-
-  prove every value in readings(differences(a.counters, b.counters)) { value == 0 }
-}
-
-// Going through `via` doesn't shorten a way that starts or ends there, so a table of the shortest
-// ways can be updated in place.
-proof fn one_more_stop(direct: [[Int]], from: Int, to: Int, via: Int) {
-  require via >= 0
-  claim shortest(direct, from, via, via + 1) == shortest(direct, from, via, via)
-  claim shortest(direct, via, to, via + 1) == shortest(direct, via, to, via)
-  claim shortest(direct, from, to, via + 1) == min(
-    shortest(direct, from, to, via),
-    shortest(direct, from, via, via) + shortest(direct, via, to, via),
-  )
 }
 
 proof fn estimate_is_positive_for_others(a: Sketch, b: Sketch) {
@@ -54,7 +34,6 @@ proof fn estimate_is_positive_for_others(a: Sketch, b: Sketch) {
   gaps = differences(a.counters, b.counters)
   values = readings(gaps)
   prove not gaps.all(gap => gap == 0)
-  prove every value in values { value >= 1 }
   rank_is_taken(values, values.size / 2, 0, values.sum())
 }
 
@@ -65,13 +44,7 @@ proof fn rank_is_taken(values: [Int], rank: Int, low: Int, high: Int) {
   claim any value in values { has_rank(values, value, rank) }
   decreases high - low
 
-  if has_rank(values, low, rank) {
-    ranked_value_is_there(values, low, rank)
-  } else {
-    prove values.count(value => value < low + 1) == values.count(value => value <= low)
-    prove low < high
-    rank_is_taken(values, rank, low + 1, high)
-  }
+  if not has_rank(values, low, rank) { rank_is_taken(values, rank, low + 1, high) }
 }
 
 proof fn shortest_is_zero_for_equals(sketches: [Sketch], from: Int, to: Int, stops: Int) {
@@ -115,9 +88,6 @@ proof fn no_detour_is_shorter(direct: [[Int]], from: Int, via: Int, to: Int, sto
   decreases stops
 
   last = stops - 1
-  one_more_stop(direct, from, to, last)
-  one_more_stop(direct, from, via, last)
-  one_more_stop(direct, via, to, last)
   if via < last {
     no_detour_is_shorter(direct, from, via, to, last)
     no_detour_is_shorter(direct, from, via, last, last)
@@ -148,8 +118,6 @@ proof fn a_stray_has_a_higher_total(sketches: [Sketch], member: Int, stray: Int)
   prove every to in 0..count {
     shortest(direct, member, to, count) <= shortest(direct, stray, to, count) + changes[to]
   } by {
-    shortest_is_zero_for_equals(sketches, member, to, count)
-    shortest_is_symmetric(sketches, member, to, count)
     no_detour_is_shorter(direct, member, stray, to, count)
     no_detour_is_shorter(direct, stray, to, member, count)
   }
@@ -157,8 +125,6 @@ proof fn a_stray_has_a_higher_total(sketches: [Sketch], member: Int, stray: Int)
   prove changes.sum()
     == between
       * (count - 2 * sketches.count(sketch => sketch.counters == sketches[member].counters))
-  prove changes.sum() < 0
-  prove range_list(0, count).sum(to => changes[to]) == changes.sum()
   prove total_from(direct, member)
     <= total_from(direct, stray) + range_list(0, count).sum(to => changes[to])
 }

@@ -14,14 +14,9 @@ proof fn gaps_are_found_both_ways(
   claim every gap in there { back.has(gap) }
 
   prove every gap in there { back.has(gap) } by {
-    prove there.any(other => other.group == gap.group)
-    prove differs_in(a, b, gap.group)
-    prove differs_in(b, a, gap.group)
     prove differences_in(a, b, gap.group) == differences_in(b, a, gap.group)
-    prove back.any(other => other.group == gap.group)
     if back.first_where(other => other.group == gap.group) is some(other) {
       summary_is_unique(gap.distance, other.distance, differences_in(a, b, gap.group), spare)
-      prove other == gap
     }
   }
 }

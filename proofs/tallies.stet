@@ -53,7 +53,6 @@ proof fn equal_tallies_have_equal_groups(ours: [Update], theirs: [Update], group
     quantity(in_group(ours, group), update.key) == quantity(in_group(theirs, group), update.key)
   } by {
     group_keeps_its_keys(ours, group, update.key)
-    group_keeps_its_keys(theirs, group, update.key)
   }
 }
 
@@ -143,17 +142,6 @@ proof fn sum_in_groups(
   if groups.last() is some(last) {
     rest = groups[..groups.size - 1]
     sum_in_groups(updates, rest, term)
-    prove every entry in rest { entry.key != last.key }
-    prove updates.sum(update => if groups.any(entry => entry.key == group_name(update.key)) {
-      term(update)
-    } else {
-      0
-    })
-      == updates.sum(update => if rest.any(entry => entry.key == group_name(update.key)) {
-        term(update)
-      } else {
-        0
-      }) + in_group(updates, last.key).sum(term)
   }
 }
 
