@@ -3,6 +3,7 @@ import ./helpers { Key, sketch_of, small }
 // README.md gives these numbers.
 expect Sketch().settings == Settings { rows: 1024, seed: 0 }
 expect max_volume == i128(Int(10).pow(11)) * Int(10).pow(11)
+expect "{TooLarge {}}" == "the sizes of a sketch's updates can't add up to more than 10^22"
 expect Rows.of(63) is none and Rows.of(64) == 64
 
 test "each counter is the weighted sum of the tally" (updates: List<(Key, Int)>, seed: u64) {
@@ -53,7 +54,8 @@ test "a merge that's refused changes nothing" {
   full = Sketch { ..sketch_of([(:bolts, 1)]), volume: max_volume - 1 }
   var sketch = copy full
   expect sketch.merge(sketch_of([(:nuts, 2)])) fails TooLarge {}
-  expect sketch.merge(sketch_of([(:nuts, 1)], Settings { ..small, seed: 1 })) fails Mismatch { .. }
+  theirs = Settings { ..small, seed: 1 }
+  expect sketch.merge(sketch_of([(:nuts, 1)], theirs)) fails Mismatch { ours: small, theirs }
   expect sketch == full
 
   sketch.merge(sketch_of([(:nuts, 1)]))

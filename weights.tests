@@ -36,6 +36,31 @@ test "a weight's sign says nothing about the next rows' or the next key's" {
   expect is_likely(agreeing, weights.size - distance, 0.5)
 }
 
+test "a key's weights don't come round again in later rows" {
+  print = fingerprint(1, "bolts")
+  runs = List.filled_by(1 << 18, run => List.filled_by(8, at => weight(print, 8 * run + at)))
+  expect Set.of(runs).size == runs.size
+}
+
+test "keys that differ in any byte, or in their size, have different fingerprints" {
+  var keys: List<List<u8>> = [[]]
+  for size in [1, 2, 9, 33, 300] {
+    for at in 0..size {
+      for byte in 0..256 {
+        var key = List.filled(size, u8('k'))
+        key[at] = u8(byte)
+        if byte != 'k' or at == 0 { keys.push(key) }
+      }
+    }
+  }
+
+  expect Set.of(keys.map(key => fingerprint(0, key))).size == keys.size
+}
+
+test "every bit of the seed counts" {
+  expect fingerprint(u64(1) << each(0..64), "bolts") != fingerprint(0, "bolts")
+}
+
 test "the cells rise, mirror each other, and are never mistaken for the tail" {
   for cell in tail_cells..cell_count - tail_cells {
     expect cells[cell] != in_tail and cells[cell] == -cells[cell_count - 1 - cell]
