@@ -182,8 +182,6 @@ pub fn GroupedSketch.split(
   var gaps = List<GroupGap>()
   names = Set.of(@groups.keys() + other.groups.keys())
   for group in names {
-    // This shows that the sort can negate an estimate.
-    invariant every gap in gaps { gap.distance.estimate > 0 }
     invariant every gap in gaps { not _rest.has(gap.group) }
     invariant gaps.all_distinct(gap => gap.group)
     invariant every name: Text {
@@ -206,7 +204,7 @@ pub fn GroupedSketch.split(
     if distance.estimate > 0 { gaps.push(GroupGap { group, distance }) }
   }
 
-  gaps.sort_by(gap => (-gap.distance.estimate, gap.group[..]))
+  gaps.sort_with((a, b) => (b.distance.estimate, a.group[..]) < (a.distance.estimate, b.group[..]))
   gaps
 }
 
