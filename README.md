@@ -56,17 +56,28 @@ The times are for one core of a server, and the sizes for three million keys. Th
 Each of a sketch's rows is the sum of every key's quantity times a whole number that's drawn, by hashing, from a Cauchy distribution. The difference between two sketches' rows is then the gap times one Cauchy number, whose median size is 1. So the median difference estimates the gap, and the differences on either side of it bound the range. This is Indyk's sketch for the L1 distance.
 
 ## What's proved
-- Streaming equal tallies into two plain sketches gives an estimate and a range of exactly zero, however the updates were ordered or divided (proved.stet).
-- The distance between two plain sketches is the same in both directions.
-- A range holds its own estimate, and starts at 1 or more if the sketches differ in any row.
+The laws that span several calls are in proved.stet, and the other claims are on the functions that they describe.
+
+- Equal tallies give an estimate and a range of exactly zero, however their sketches were made by `add`, `merge`, `scaled` and `whole`. In the same way, `split` lists no group in which the tallies are equal. A sketch that was sent on the way is outside this proof.
+- `distance` and `split` are the same in both directions.
+- The estimate is the median of the rows' differences, or the higher of the middle two, rounded to a whole number. The range holds its own estimate, leaves out as many rows at one end as at the other, and starts at 1 or more if the sketches differ in any row.
 - A comparison is undecided exactly when the range includes the tolerance, and is above exactly when the whole range is.
-- A plain sketch's `add`, `merge` and `scaled` are exact. They're refused only for other settings or past the limit of 10^22, and then change nothing.
-- `distance`, `compare`, `merge`, `split` and `most_central` refuse sketches with different settings. A refused merge of grouped sketches changes nothing.
+- `add`, `merge` and `scaled` are exact, on plain and on grouped sketches, and so is `whole`. They're refused only for other settings or past the limit of 10^22, and then change nothing. An update goes to its key's group and no other.
+- `split` lists just the groups whose rows differ, once each, largest first and then by name. Each has the distance that the rule above gives for its rows.
+- `most_central` returns the first sketch with the least total, once each estimate is lowered to the shortest way round through the others. If more than half of the sketches have the same rows, it's one of those.
+- `distance`, `compare`, `merge`, `split` and `most_central` refuse sketches with different settings.
 - No index is out of range, and no row of a sketch overflows.
 
-## What's only tested
-- That the weights follow a Cauchy distribution and never change, that the estimate is the median, and that a range holds the true gap as often as it says.
-- Which sketch is the most central, and all else that a grouped sketch does.
-- That a sketch arrives as it was sent.
+The proofs take each key's weights as given, and how many rows a range leaves out. So they say nothing about how near an estimate is to the true gap. They also assume that memory doesn't run out.
 
-A received sketch's size and limits are checked as it's read. It has no checksum, so damage within those limits isn't noticed. `most_central` checks its sums as it runs, and would panic on more than ten thousand sketches with forged, extreme counters.
+## What's only tested
+- That the weights follow a Cauchy distribution, depend on all of a key and a seed, and never change.
+- How many rows a range leaves out for a confidence, and that it holds the true gap as often as it says.
+- That the most central sketch by its estimates is close to the most central tally.
+- The default settings and confidence, and what a failure says.
+- That a sketch arrives as it was sent, and is written and read as it was in the first version (golden/).
+
+## What's checked as it runs
+- A received sketch is refused if its size, its counters or its groups' settings are outside their limits, or if a group's name is repeated or has a slash. A grouped sketch with no groups is refused if it asks for more than 2^20 rows, so a short message can't make `whole` or `split` use up the memory. There's no checksum, so damage within those limits isn't noticed.
+- A confidence that isn't between 0 and 1, or fewer than 64 rows, panics.
+- `most_central` checks its sums, and would panic on more than ten thousand sketches with forged, extreme counters.
