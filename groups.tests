@@ -81,6 +81,18 @@ test "merging a tally's negative cancels it" {
   expect sketch.split(GroupedSketch(small)).is_empty()
 }
 
+test "fifty thousand shops' tallies are merged one by one in a moment" {
+  // If each merge did work for the groups already merged, this would take minutes and time out.
+  var total = GroupedSketch(small)
+  for shop in 0..50_000 {
+    var sketch = GroupedSketch(small)
+    sketch.add("shop {shop}/saw", 1)
+    total.merge(sketch)
+  }
+
+  expect total.whole().volume == 50_000
+}
+
 test "a call that would overfill a group, or the whole, is refused and changes nothing" {
   full = grouped([(:saw, 1), (:red, 100_000_000_000)]).scaled(100_000_000_000)
   var sketch = copy full
