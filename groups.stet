@@ -4,6 +4,8 @@
 
 part of tallygap
 
+import cost
+
 // A sketch for each group of a tally's keys. It grows with the number of groups.
 pub type GroupedSketch { pub readonly settings: Settings, groups: Map<Text, Sketch> }
   claim every _, sketch in @groups { sketch.settings == @settings }
@@ -43,6 +45,9 @@ spec fn total_counter(groups: Map<Text, Sketch>, row: Int) -> Int {
   groups.values().sum(sketch => sketch.counters.get(row) else 0)
 }
 
+// A measure of the work that it takes to find these groups and visit each of their rows.
+spec fn size_of(groups: [Text], rows: Int) -> Int { groups.sum(group => group.size + rows) }
+
 fn group_of(key: Str) -> Str {
   claim not result.has('/')
   claim if key.has('/') { (result.bytes + ['/']).is_prefix_of(key.bytes) } else { result == "" }
@@ -70,6 +75,9 @@ pub fn GroupedSketch.add(edit self, key: Str, change: Int) fails TooLarge {
     }
   }
 
+  // An update's work doesn't grow with the tally.
+  claim cost.steps() <= 10 * (key.size + @settings.rows)
+
   edit sketch = @groups.get_or_insert_by(group_of(key), () => Sketch(@settings))
   sketch.add(key, change)
 }
@@ -94,6 +102,10 @@ pub fn GroupedSketch.merge(edit self, other: GroupedSketch) fails Mismatch | Too
         }
     }
   }
+
+  // The work is in proportion to what's merged in, however large this tally is.
+  spec size = size_of(other.groups.keys(), other.settings.rows)
+  claim cost.steps() <= 10 * (size + 1)
 
   check_match(@settings, other.settings)
 
