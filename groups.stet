@@ -109,31 +109,39 @@ pub fn GroupedSketch.merge(edit self, other: GroupedSketch) fails Mismatch | Too
 
   check_match(@settings, other.settings)
 
-  // Any group may be refused, so none is kept until they've all been merged.
-  var merged = copy @groups
+  // Any group may be refused, so they're all checked before one is changed.
   for group, sketch in other.groups {
+    invariant cost.steps() + size_of(_rest.keys(), other.settings.rows) <= size + 5
+
+    if @groups.get(group) is some(ours) and ours.volume + sketch.volume > max_volume {
+      fail TooLarge {}
+    }
+  }
+
+  for group, sketch in other.groups {
+    invariant cost.steps() + 9 * size_of(_rest.keys(), other.settings.rows) <= 10 * size + 5
+    invariant @settings == old @settings
     invariant every name: Text {
-      merged.has(name) == (@groups.has(name) or (other.groups.has(name) and not _rest.has(name)))
+      @groups.has(name)
+        == ((old @groups).has(name) or (other.groups.has(name) and not _rest.has(name)))
     }
 
     invariant every name: Text {
-      volume_in(merged, name)
-        == volume_in(@groups, name)
+      volume_in(@groups, name)
+        == volume_in(old @groups, name)
           + if _rest.has(name) { 0 } else { volume_in(other.groups, name) }
     }
 
     invariant every name: Text {
       every row in 0..@settings.rows {
-        counter_in(merged, name, row)
-          == counter_in(@groups, name, row)
+        counter_in(@groups, name, row)
+          == counter_in(old @groups, name, row)
             + if _rest.has(name) { 0 } else { counter_in(other.groups, name, row) }
       }
     }
 
-    merged.get_or_insert_by(group, () => Sketch(@settings)).merge(sketch)
+    @groups.get_or_insert_by(group, () => Sketch(@settings)).merge(sketch)
   }
-
-  @groups = merged
 }
 
 // Returns the sketch of this tally with every quantity multiplied by `factor`.

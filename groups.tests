@@ -103,6 +103,17 @@ test "a call that would overfill a group, or the whole, is refused and changes n
   expect sketch.whole() fails TooLarge {}
 }
 
+test "a merge may fill a group exactly, whether or not the tally has it yet" {
+  half = grouped([(:red, 50_000_000_000)]).scaled(100_000_000_000)
+  var sketch = copy half
+  sketch.merge(half)
+  expect sketch == half.scaled(2)
+
+  var other = grouped([(:saw, 1)])
+  other.merge(sketch)
+  expect other.groups["paint"].volume == max_volume
+}
+
 test "different settings are refused, even with no groups" {
   var sketch = GroupedSketch(small)
   theirs = each(Settings {}, Settings { ..small, seed: 1 })
