@@ -58,7 +58,8 @@ Each of a sketch's rows is the sum of every key's quantity times a whole number 
 ## What's proved
 The laws that span several calls are in proved.stet, and the other claims are on the functions that they describe.
 
-- Equal tallies give an estimate and a range of exactly zero, however their sketches were made by `add`, `merge`, `scaled` and `whole`. In the same way, `split` lists no group in which the tallies are equal. A sketch that was sent on the way is outside this proof.
+- Equal tallies give an estimate and a range of exactly zero, however their sketches were made by `add`, `merge`, `scaled` and `whole`, and sent on the way. In the same way, `split` lists no group in which the tallies are equal.
+- Every sketch, plain or grouped, reads back unchanged from its own bytes or JSON.
 - `distance` and `split` are the same in both directions.
 - The estimate is the median of the rows' differences, or the higher of the middle two, rounded to a whole number. The range holds its own estimate, leaves out as many rows at one end as at the other, and starts at 1 or more if the sketches differ in any row.
 - A comparison is undecided exactly when the range includes the tolerance, and is above exactly when the whole range is.
@@ -75,7 +76,7 @@ The proofs take each key's weights as given, and how many rows a range leaves ou
 - How many rows a range leaves out for a confidence, and that it holds the true gap as often as it says.
 - That the most central sketch by its estimates is close to the most central tally.
 - The default settings and confidence, and what a failure says.
-- That a sketch arrives as it was sent, and is written and read as it was in the first version (golden/).
+- That a sketch is written and read as it was in the first version (golden/).
 
 ## What's checked as it runs
 - A received sketch is refused if its size, its counters or its groups' settings are outside their limits, or if a group's name is repeated or has a slash. A grouped sketch with no groups is refused if it asks for more than 2^20 rows, so a short message can't make `whole` or `split` use up the memory. There's no checksum, so damage within those limits isn't noticed.

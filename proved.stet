@@ -3,23 +3,29 @@
 
 part of tallygap
 
-// Every way to come by a Sketch, other than receiving one.
+// Every way to come by a Sketch, other than from a forged or damaged message.
 type History =
   | empty
   | added(History, List<u8>, Int)
   | merged(History, History)
   | scaled(History, Int)
   | whole(GroupedHistory)
+  | sent(History, Format)
 
-// Every way to come by a GroupedSketch, other than receiving one.
+// The same for a GroupedSketch.
 type GroupedHistory =
   | empty
   | added(GroupedHistory, Text, Int)
   | merged(GroupedHistory, GroupedHistory)
   | scaled(GroupedHistory, Int)
+  | sent(GroupedHistory, Format)
+
+type Format = bytes | json
+
+data Unreadable {}
 
 // Equal tallies are at a distance of exactly zero, however they were ordered, divided, merged,
-// rescaled or grouped.
+// rescaled, grouped or sent.
 pub proof fn equal_tallies_are_at_zero(
   ours: History,
   theirs: History,
@@ -117,7 +123,7 @@ pub proof fn a_majority_is_most_central(sketches: [Sketch], shared: Sketch) {
 }
 
 // Makes a history's calls.
-fn History.replay(self, settings: Settings) -> Sketch fails Mismatch | TooLarge {
+fn History.replay(self, settings: Settings) -> Sketch fails Mismatch | TooLarge | Unreadable {
   claim if @fits() { succeeds }
   claim if succeeds {
     result.settings == settings and is_sketch_of(result, @updates())
@@ -144,10 +150,12 @@ fn History.replay(self, settings: Settings) -> Sketch fails Mismatch | TooLarge 
       proof groups_make_the_whole(sketch, grouped.updates())
       sketch.whole()
     }
+    :sent(earlier, format) => earlier.replay(settings).sent_as(format)
   }
 }
 
-fn GroupedHistory.replay(self, settings: Settings) -> GroupedSketch fails Mismatch | TooLarge {
+fn GroupedHistory.replay(self, settings: Settings) -> GroupedSketch
+    fails Mismatch | TooLarge | Unreadable {
   claim if @fits() { succeeds }
   claim if succeeds {
     result.settings == settings and is_grouped_sketch_of(result, @updates())
@@ -173,7 +181,31 @@ fn GroupedHistory.replay(self, settings: Settings) -> GroupedSketch fails Mismat
       proof groups_scale(earlier.updates(), factor, settings)
       earlier.replay(settings).scaled(factor)
     }
+    :sent(earlier, format) => earlier.replay(settings).sent_as(format)
   }
+}
+
+// Every sketch is accepted at the other end, just as it was sent.
+fn Sketch.sent_as(self, format: Format) -> Sketch fails Unreadable {
+  claim succeeds and result == self
+
+  received = match format {
+    :bytes => bytes.try_decode<Sketch>(bytes.encode(self))
+    :json => json.try_decode<Sketch>(json.encode(self))
+  }
+
+  received else fail Unreadable {}
+}
+
+fn GroupedSketch.sent_as(self, format: Format) -> GroupedSketch fails Unreadable {
+  claim succeeds and result == self
+
+  received = match format {
+    :bytes => bytes.try_decode<GroupedSketch>(bytes.encode(self))
+    :json => json.try_decode<GroupedSketch>(json.encode(self))
+  }
+
+  received else fail Unreadable {}
 }
 
 spec data Update { key: List<u8>, change: Int }
@@ -186,6 +218,7 @@ spec fn History.updates(self) -> [Update] {
     :merged(first, second) => first.updates() + second.updates()
     :scaled(earlier, factor) => times(earlier.updates(), factor)
     :whole(grouped) => grouped.updates()
+    :sent(earlier, _) => earlier.updates()
   }
 }
 
@@ -195,6 +228,7 @@ spec fn GroupedHistory.updates(self) -> [Update] {
     :added(earlier, key, change) => earlier.updates() + [Update { key: key.bytes, change }]
     :merged(first, second) => first.updates() + second.updates()
     :scaled(earlier, factor) => times(earlier.updates(), factor)
+    :sent(earlier, _) => earlier.updates()
   }
 }
 
@@ -204,7 +238,7 @@ spec fn History.fits(self) -> Bool {
     :empty => true
     :added(earlier, _, _) => earlier.fits()
     :merged(first, second) => first.fits() and second.fits()
-    :scaled(earlier, _) => earlier.fits()
+    :scaled(earlier, _) | :sent(earlier, _) => earlier.fits()
     :whole(grouped) => grouped.fits()
   }
 }
@@ -214,7 +248,7 @@ spec fn GroupedHistory.fits(self) -> Bool {
     :empty => true
     :added(earlier, _, _) => earlier.fits()
     :merged(first, second) => first.fits() and second.fits()
-    :scaled(earlier, _) => earlier.fits()
+    :scaled(earlier, _) | :sent(earlier, _) => earlier.fits()
   }
 }
 
