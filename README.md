@@ -67,7 +67,7 @@ The laws that span several calls are in proved.stet, and the other claims are on
 - `split` lists just the groups whose rows differ, once each, largest first and then by name. Each has the distance that the rule above gives for its rows.
 - `most_central` returns the first sketch with the least total, once each estimate is lowered to the shortest way round through the others. If more than half of the sketches have the same rows, it's one of those.
 - `distance`, `compare`, `merge`, `split` and `most_central` refuse sketches with different settings.
-- No index is out of range, and no row of a sketch overflows.
+- No index is out of range, no row of a sketch overflows, and no method panics, whatever a received sketch holds.
 
 The proofs take each key's weights as given, and how many rows a range leaves out. So they say nothing about how near an estimate is to the true gap. They also assume that memory doesn't run out.
 

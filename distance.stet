@@ -25,6 +25,7 @@ Mismatch is Shown {
 // Estimates the sum, over all keys, of the absolute difference between two tallies.
 pub fn Sketch.distance(self, other: Sketch, confidence: Confidence = default_confidence) -> Distance
     fails Mismatch {
+  claim never panics
   claim fails == (@settings != other.settings)
   claim if succeeds { 0 <= result.low <= result.estimate <= result.high }
   claim if succeeds {
@@ -127,6 +128,7 @@ pub type Verdict = above | below | undecided
 
 // Says whether the gap is clearly above or clearly below `tolerance`.
 pub fn Distance.against(self, tolerance: i128) -> Verdict {
+  claim never panics
   claim if @low <= tolerance <= @high { result == :undecided }
   claim if @low <= @high {
     (result == :above) == (tolerance < @low) and (result == :below) == (@high < tolerance)
@@ -142,6 +144,7 @@ pub fn Sketch.compare(
   tolerance: i128,
   confidence: Confidence = default_confidence,
 ) -> Verdict fails Mismatch {
+  claim never panics
   claim fails == (@settings != other.settings)
   claim if succeeds and @distance(other, confidence) returns range {
     (result == :undecided) == (range.low <= tolerance <= range.high)

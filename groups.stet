@@ -24,6 +24,7 @@ pub data GroupGap { group: Text, distance: Distance }
 
 // Returns the sketch of an empty tally.
 pub fn GroupedSketch.new(settings: Settings = Settings {}) -> GroupedSketch {
+  claim never panics
   claim result.settings == settings
   claim every _, sketch in result.groups { sketch.volume == 0 }
 
@@ -58,6 +59,7 @@ fn group_of(key: Str) -> Str {
 
 // Increases a key's quantity by `change`, or decreases it if that's negative.
 pub fn GroupedSketch.add(edit self, key: Str, change: Int) fails TooLarge {
+  claim never panics
   claim fails == (volume_in(old @groups, group_of(key)) + i128(change).abs() > max_volume)
   claim if fails { identical(self, old self) }
   claim @settings == old @settings
@@ -84,6 +86,7 @@ pub fn GroupedSketch.add(edit self, key: Str, change: Int) fails TooLarge {
 
 // Adds all of another tally to this one.
 pub fn GroupedSketch.merge(edit self, other: GroupedSketch) fails Mismatch | TooLarge {
+  claim never panics
   claim fails
     == (old @settings != other.settings or any group, sketch in other.groups {
       volume_in(old @groups, group) + sketch.volume > max_volume
@@ -146,6 +149,7 @@ pub fn GroupedSketch.merge(edit self, other: GroupedSketch) fails Mismatch | Too
 
 // Returns the sketch of this tally with every quantity multiplied by `factor`.
 pub fn GroupedSketch.scaled(self, factor: Int) -> GroupedSketch fails TooLarge {
+  claim never panics
   claim fails == any _, sketch in @groups { sketch.volume * i128(factor).abs() > max_volume }
   claim if succeeds { result.settings == @settings }
   claim if succeeds {
@@ -188,6 +192,7 @@ pub fn GroupedSketch.split(
   other: GroupedSketch,
   confidence: Confidence = default_confidence,
 ) -> List<GroupGap> fails Mismatch {
+  claim never panics
   claim fails == (@settings != other.settings)
   claim if succeeds {
     are_the_gaps(result, self, other, ranks.spare_rows(@settings.rows, confidence))

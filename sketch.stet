@@ -43,6 +43,7 @@ pub Sketch is Bytes, Json
 
 // Returns the sketch of an empty tally.
 pub fn Sketch.new(settings: Settings = Settings {}) -> Sketch {
+  claim never panics
   claim result.settings == settings and result.volume == 0
   claim every counter in result.counters { counter == 0 }
 
@@ -51,6 +52,7 @@ pub fn Sketch.new(settings: Settings = Settings {}) -> Sketch {
 
 // Increases a key's quantity by `change`, or decreases it if that's negative.
 pub fn Sketch.add(edit self, key: [u8], change: Int) fails TooLarge {
+  claim never panics
   claim fails == (old @volume + i128(change).abs() > max_volume)
   claim if fails { identical(self, old self) }
   claim if succeeds {
@@ -72,6 +74,7 @@ pub fn Sketch.add(edit self, key: [u8], change: Int) fails TooLarge {
 
 // Adds all of another tally to this one, as when each shard or each day has its own sketch.
 pub fn Sketch.merge(edit self, other: Sketch) fails Mismatch | TooLarge {
+  claim never panics
   claim fails == (old @settings != other.settings or old @volume + other.volume > max_volume)
   claim if fails { identical(self, old self) }
   claim if succeeds {
@@ -93,6 +96,7 @@ pub fn Sketch.merge(edit self, other: Sketch) fails Mismatch | TooLarge {
 // Returns the sketch of this tally with every quantity multiplied by `factor`. To compare at a
 // ratio such as 3 to 2, scale both sides.
 pub fn Sketch.scaled(self, factor: Int) -> Sketch fails TooLarge {
+  claim never panics
   claim fails == (@volume * i128(factor).abs() > max_volume)
   claim if succeeds {
     result.settings == @settings and result.volume == @volume * i128(factor).abs()
