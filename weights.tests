@@ -82,3 +82,17 @@ test "the weights are the ones that saved sketches were made with" {
   expect cells.sum(cell => Int(cell).abs()) == 46_998_446
   expect sample().sum() == 3_513_032_234
 }
+
+// So did these.
+test "long keys, late rows and the far tail have the weights that they've always had" {
+  var prints: u64 = 0
+  for size in List.filled_by(300, size => size) + [100_000] {
+    prints ^= fingerprint(7, List.filled_by(size, at => u8(at % 251)))
+  }
+
+  expect prints == 0x2214_373c_73de_c228
+
+  print = fingerprint(7, "bolts")
+  expect List.filled_by(1 << 20, row => weight(print, row)).sum() == 872_352_870
+  expect List.filled_by(64, bit => tail_weight(u64(1) << bit)).sum() == 23_484_607_628_867_520
+}
