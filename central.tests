@@ -24,6 +24,14 @@ test "it's the estimates that are added up, and not the ends of their ranges" {
   expect most_central([halves(1, 0), halves(0, 10), halves(2, 20)]) == 1
 }
 
+// `most_central` would take hours over this many sketches, so this tries just its totals.
+test "forty thousand of the largest estimates are added up exactly" {
+  largest = 2 * max_volume * weights.max_weight / weights.unit
+  estimates = List.filled(40_000, largest)
+  expect total_of(estimates) < total_of(estimates + [1])
+  expect total_of(estimates + [largest - 1]) < total_of(estimates + [largest])
+}
+
 test "a tally that most of the sketches share is always chosen" (
   shared: List<(Key, Int)>,
   first: List<(Key, Int)>,
