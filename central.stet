@@ -5,6 +5,7 @@ part of tallygap
 // Returns the position of the sketch whose estimated distances to the others add up to the least.
 // That's the first of any that tie, and none if there are no sketches.
 pub fn most_central(sketches: [Sketch]) -> Int? fails Mismatch {
+  claim never panics
   claim fails == sketches.any(sketch => sketch.settings != sketches[0].settings)
   claim if succeeds { (result is none) == sketches.is_empty() }
   claim if succeeds and result is some(position) { 0 <= position < sketches.size }
