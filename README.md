@@ -67,7 +67,7 @@ The laws that span several calls are in proved.stet, and the other claims are on
 - `split` lists just the groups whose rows differ, once each, largest first and then by name. Each has the distance that the rule above gives for its rows.
 - `most_central` returns the first sketch with the least total, once each estimate is lowered to the shortest way round through the others. If more than half of the sketches have the same rows, it's one of those.
 - `distance`, `compare`, `merge`, `split` and `most_central` refuse sketches with different settings.
-- No index is out of range, no row of a sketch overflows, and no method panics, whatever a received sketch holds.
+- No index is out of range, no row of a sketch overflows, and no call panics, whatever a received sketch holds.
 
 The proofs take each key's weights as given, and how many rows a range leaves out. So they say nothing about how near an estimate is to the true gap. They also assume that memory doesn't run out.
 
@@ -81,4 +81,3 @@ The proofs take each key's weights as given, and how many rows a range leaves ou
 ## What's checked as it runs
 - A received sketch is refused if its size, its counters or its groups' settings are outside their limits, or if a group's name is repeated or has a slash. A grouped sketch with no groups is refused if it asks for more than 2^20 rows, so a short message can't make `whole` or `split` use up the memory. There's no checksum, so damage within those limits isn't noticed.
 - A confidence that isn't between 0 and 1, or fewer than 64 rows, panics.
-- `most_central` checks its sums, and would panic on more than ten thousand sketches with forged, extreme counters.

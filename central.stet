@@ -2,6 +2,8 @@
 
 part of tallygap
 
+type Estimate = i128 where 0 <= it <= max_distance
+
 // Returns the position of the sketch whose estimated distances to the others add up to the least.
 // That's the first of any that tie, and none if there are no sketches.
 pub fn most_central(sketches: [Sketch]) -> Int? fails Mismatch {
@@ -55,39 +57,43 @@ spec fn shortest(direct: [[Int]], from: Int, to: Int, stops: Int) -> Int {
   )
 }
 
-fn total_of(estimates: [i128]) -> i128 {
-  claim result == estimates.sum()
+// Many forged sketches could overflow one i128, so a total is two digits in this base.
+const base: i128 = 1 << 64
 
-  var total: i128 = 0
-  for estimate in estimates { total = plus(total, estimate) }
-  total
+fn total_of(estimates: [Estimate]) -> (i128, i128) {
+  claim result.0 * base + result.1 == estimates.sum() and 0 <= result.1 < base
+
+  var high: i128 = 0, low: i128 = 0
+  for at, estimate in estimates {
+    invariant 0 <= high <= at * (1 << 50)
+
+    sum = low + estimate
+    high += sum / base
+    low = sum % base
+  }
+
+  (high, low)
 }
 
-// No estimate reaches 10^34, so it would take over ten thousand of the very largest to overflow.
-fn plus(a: i128, b: i128) -> i128 { a.checked_add(b) else panic("a sum of estimates fits") }
-
-fn pairwise_estimates(sketches: [Sketch]) -> List<List<i128>> fails Mismatch {
+fn pairwise_estimates(sketches: [Sketch]) -> List<List<Estimate>> fails Mismatch {
   proved require every sketch in sketches { sketch.settings == sketches[0].settings }
   claim succeeds
     and result.size == sketches.size
     and every row in result { row.size == sketches.size }
   claim if succeeds {
     every a in 0..sketches.size {
-      every b in 0..sketches.size {
-        result[a][b] == estimate_between(sketches[a], sketches[b]) and result[a][b] >= 0
-      }
+      every b in 0..sketches.size { result[a][b] == estimate_between(sketches[a], sketches[b]) }
     }
   }
 
   prove every sketch in sketches { estimate_between(sketch, sketch) == 0 }
 
-  var estimates = List.filled(sketches.size, List.filled(sketches.size, i128(0)))
+  var estimates = List.filled(sketches.size, List<Estimate>.filled(sketches.size, 0))
   for a in 0..sketches.size {
     invariant every i in 0..sketches.size {
       every j in 0..sketches.size {
-        estimates[i][j] >= 0
-          and estimates[i][j]
-            == if max(i, j) < a { estimate_between(sketches[i], sketches[j]) } else { 0 }
+        estimates[i][j]
+          == if max(i, j) < a { estimate_between(sketches[i], sketches[j]) } else { 0 }
       }
     }
 
@@ -95,9 +101,7 @@ fn pairwise_estimates(sketches: [Sketch]) -> List<List<i128>> fails Mismatch {
       invariant every i in 0..sketches.size {
         every j in 0..sketches.size {
           is_done = max(i, j) < a or (max(i, j) == a and min(i, j) < b)
-          estimates[i][j] >= 0
-            and estimates[i][j]
-              == if is_done { estimate_between(sketches[i], sketches[j]) } else { 0 }
+          estimates[i][j] == if is_done { estimate_between(sketches[i], sketches[j]) } else { 0 }
         }
       }
 
@@ -116,11 +120,8 @@ fn pairwise_estimates(sketches: [Sketch]) -> List<List<i128>> fails Mismatch {
 //
 // Without this, the error in the estimates to one far-off sketch can outweigh the gaps among all
 // the others, and a replica that's plainly off to one side is then sometimes chosen.
-fn take_shortcuts(edit estimates: List<List<i128>>) {
+fn take_shortcuts(edit estimates: List<List<Estimate>>) {
   proved require every row in estimates { row.size == estimates.size }
-  proved require every row in estimates {
-    every estimate in row { estimate >= 0 }
-  }
 
   spec direct = old estimates
   spec count = old estimates.size
@@ -139,8 +140,7 @@ fn take_shortcuts(edit estimates: List<List<i128>>) {
           }
         }
 
-        estimates[from][to] =
-          min(estimates[from][to], plus(estimates[from][via], estimates[via][to]))
+        estimates[from][to] = min(estimates[from][to], estimates[from][via] + estimates[via][to])
       }
     }
   }

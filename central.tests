@@ -26,7 +26,7 @@ test "it's the estimates that are added up, and not the ends of their ranges" {
 
 // `most_central` would take hours over this many sketches, so this tries just its totals.
 test "forty thousand of the largest estimates are added up exactly" {
-  largest = 2 * max_volume * weights.max_weight / weights.unit
+  largest: Estimate = 2 * max_volume * weights.max_weight / weights.unit
   estimates = List.filled(40_000, largest)
   expect total_of(estimates) < total_of(estimates + [1])
   expect total_of(estimates + [largest - 1]) < total_of(estimates + [largest])

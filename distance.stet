@@ -9,6 +9,9 @@ pub type Confidence = F64 where 0.0 < it < 1.0
 
 pub const default_confidence: Confidence = 0.99
 
+// Even forged sketches are never further apart than this.
+const max_distance: i128 = 1 << 113
+
 // An estimate of a gap, and a confidence range around it that includes both of its ends.
 pub data Distance { estimate: i128, low: i128, high: i128 }
 
@@ -27,7 +30,10 @@ pub fn Sketch.distance(self, other: Sketch, confidence: Confidence = default_con
     fails Mismatch {
   claim never panics
   claim fails == (@settings != other.settings)
-  claim if succeeds { 0 <= result.low <= result.estimate <= result.high }
+  claim if succeeds {
+    0 <= result.low <= result.estimate <= result.high <= max_distance
+  }
+
   claim if succeeds {
     if @counters == other.counters { result.high == 0 } else { result.low >= 1 }
   }
