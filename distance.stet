@@ -94,7 +94,7 @@ fn row_gaps(ours: [i128], theirs: [i128]) -> List<i128> {
 // mean to settle, so this takes the median.
 fn summarize(take gaps: List<i128>, confidence: Confidence) -> Distance {
   require gaps.size > 0
-  proved require every gap in gaps { gap >= 0 }
+  proved require every gap in gaps { 0 <= gap <= max_distance * weights.unit }
   claim is_summary(result, old gaps, ranks.spare_rows(old gaps.size, confidence))
 
   gaps.sort()
@@ -127,7 +127,11 @@ proof fn sorting_ranks(gaps: [Int], sorted: [Int], least: Int, rank: Int) {
 
 // The true gap is a whole number, so rounding a range's ends to the nearest one never leaves it
 // out.
-fn in_units(gap: i128) -> i128 { (gap + weights.unit / 2) / weights.unit }
+fn in_units(gap: i128) -> i128 {
+  proved require gap <= max_distance * weights.unit
+
+  (gap + weights.unit / 2) / weights.unit
+}
 
 // Where a gap stands against a tolerance.
 pub type Verdict = above | below | undecided
