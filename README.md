@@ -22,7 +22,7 @@ fn main() {
   Console.print(here.compare(received, 500).name)  // above
 }
 
-type NotASketch {}
+data NotASketch {}
 ```
 
 demo/main.stet shows groups, rescaling and the most central sketch too. Build it with `stet build demo/main.stet -o tmp/demo`.
@@ -35,9 +35,9 @@ demo/main.stet shows groups, rescaling and the most central sketch too. Build it
 | `a.compare(b, tolerance, confidence)` | Answers `:above` or `:below` if the whole range is, and otherwise `:undecided`. For a distance that you already have, call `distance.against(tolerance)`. |
 | `a.merge(b)` | Adds one tally to another, so that shards or cores can each keep a sketch. |
 | `a.scaled(factor)` | Multiplies every quantity by a whole number. For 1.5 times `a` against `b`, compare `a.scaled(3)` with `b.scaled(2)`, which gives twice that gap. |
-| `most_central(sketches)` | Returns the position of the one with the least total distance to the others. Its time grows with the cube of their number. |
-| `GroupedSketch(settings)` | Keeps a sketch for each group, where "tools/saw" is in the group "tools". It has `add`, `merge` and `scaled`, and `whole()` gives the plain sketch of all its keys. |
-| `a.split(b, confidence)` | Lists the groups that differ, each with its distance, largest first. Each is estimated by itself, so they only roughly add up to the whole estimate. |
+| `most_central(sketches)` | Returns the position of the one with the least total distance to the others, by its estimates. Its time grows with the cube of their number. |
+| `GroupedSketch(settings)` | Keeps a sketch for each group, where "tools/saw" is in the group "tools". Its keys are text. It has `add`, `merge` and `scaled`, and `whole()` gives the plain sketch of all its keys. Each group costs as much as a whole sketch, which is 16 KB of memory by default, so keep them few. |
+| `a.split(b, confidence)` | Lists the groups that differ, each with its distance, largest first. Each is estimated by itself, so they only roughly add up to the whole estimate, and the confidence is that of each range alone. |
 
 Sketches with different settings fail with `Mismatch`. A sketch fails with `TooLarge` if the sizes of its updates would add up to more than 10^22.
 
@@ -50,7 +50,9 @@ The error is a share of the gap, however large the tallies are.
 | 1,024 | ±13% | 8 KB | 2 µs |
 | 4,096 | ±6% | 33 KB | 8 µs |
 
-The times are for one core of a server, and the sizes for three million keys. The confidence is over the choice of seed. So comparing the same tallies again repeats the same error, and a second opinion needs another seed. Someone who knows the seed can craft differences that are misjudged.
+The times are for one core of a server, and the sizes for three million keys. The confidence is over the choice of seed. So comparing the same tallies again repeats the same error, and a second opinion needs another seed.
+
+Someone who knows the seed can find, in seconds, two keys that a sketch can't tell apart, and then move any quantity between them at a distance of zero. So if others choose your keys, use a random seed, and keep it and the sketches from them.
 
 ## How it works
 Each of a sketch's rows is the sum of every key's quantity times a whole number that's drawn, by hashing, from a Cauchy distribution. The difference between two sketches' rows is then the gap times one Cauchy number, whose median size is 1. So the median difference estimates the gap, and the differences on either side of it bound the range. This is Indyk's sketch for the L1 distance.
@@ -67,7 +69,8 @@ The laws that span several calls are in proved.stet, and the other claims are on
 - `split` lists just the groups whose rows differ, once each, largest first and then by name. Each has the distance that the rule above gives for its rows.
 - `most_central` returns the first sketch with the least total, once each estimate is lowered to the shortest way round through the others. If more than half of the sketches have the same rows, it's one of those.
 - `distance`, `compare`, `merge`, `split` and `most_central` refuse sketches with different settings.
-- No index is out of range, no row of a sketch overflows, and no call panics, whatever a received sketch holds.
+- No index is out of range, no sum overflows, and no call with a valid confidence and settings panics, whatever a received sketch holds.
+- The work of `add` and `merge` on a grouped sketch is in proportion to what's added, however many groups it has already. That takes finding or inserting a group to cost the size of its name.
 
 The proofs take each key's weights as given, and how many rows a range leaves out. So they say nothing about how near an estimate is to the true gap. They also assume that memory doesn't run out.
 

@@ -4,8 +4,9 @@ part of tallygap
 
 type Estimate = i128 where 0 <= it <= max_distance
 
-// Returns the position of the sketch whose estimated distances to the others add up to the least.
-// That's the first of any that tie, and none if there are no sketches.
+// Returns the position of the sketch whose estimated distances to the others add up to the least,
+// once each is lowered to the shortest way round through other sketches. That's the first of any
+// that tie, and none if there are no sketches.
 pub fn most_central(sketches: [Sketch]) -> Int? fails Mismatch {
   claim never panics
   claim fails == sketches.any(sketch => sketch.settings != sketches[0].settings)
