@@ -70,7 +70,6 @@ The laws that span several calls are in proved.stet, and the other claims are on
 - `most_central` returns the first sketch with the least total, once each estimate is lowered to the shortest way round through the others. If more than half of the sketches have the same rows, it's one of those.
 - `distance`, `compare`, `merge`, `split` and `most_central` refuse sketches with different settings.
 - No index is out of range, no sum overflows, and no call with a valid confidence and settings panics, whatever a received sketch holds.
-- The work of `add` and `merge` on a grouped sketch is in proportion to what's added, however many groups it has already. That takes finding or inserting a group to cost the size of its name.
 
 The proofs take each key's weights as given, and how many rows a range leaves out. So they say nothing about how near an estimate is to the true gap. They also assume that memory doesn't run out.
 
@@ -78,6 +77,7 @@ The proofs take each key's weights as given, and how many rows a range leaves ou
 - That the weights follow a Cauchy distribution, depend on all of a key and a seed, and never change.
 - How many rows a range leaves out for a confidence, and that it holds the true gap as often as it says.
 - That the most central sketch by its estimates is close to the most central tally.
+- That `add` and `merge` stay quick however many groups a sketch already has.
 - The default settings and confidence, and what a failure says.
 - That a sketch is written and read as it was in the first version (golden/).
 

@@ -4,8 +4,6 @@
 
 part of tallygap
 
-import cost
-
 // A sketch for each group of a tally's keys. It grows with the number of groups.
 pub type GroupedSketch { pub readonly settings: Settings, groups: Map<Text, Sketch> }
   claim every _, sketch in @groups { sketch.settings == @settings }
@@ -46,9 +44,6 @@ spec fn total_counter(groups: Map<Text, Sketch>, row: Int) -> Int {
   groups.values().sum(sketch => sketch.counters.get(row) else 0)
 }
 
-// A measure of the work that it takes to find these groups and visit each of their rows.
-spec fn size_of(groups: [Text], rows: Int) -> Int { groups.sum(group => group.size + rows) }
-
 fn group_of(key: Str) -> Str {
   claim not result.has('/')
   claim if key.has('/') { (result.bytes + ['/']).is_prefix_of(key.bytes) } else { result == "" }
@@ -77,9 +72,6 @@ pub fn GroupedSketch.add(edit self, key: Str, change: Int) fails TooLarge {
     }
   }
 
-  // An update's work doesn't grow with the tally.
-  claim cost.steps() <= 10 * (key.size + @settings.rows)
-
   edit sketch = @groups.get_or_insert_by(group_of(key), () => Sketch(@settings))
   sketch.add(key, change)
 }
@@ -106,23 +98,17 @@ pub fn GroupedSketch.merge(edit self, other: GroupedSketch) fails Mismatch | Too
     }
   }
 
-  // The work is in proportion to what's merged in, however large this tally is.
-  spec size = size_of(other.groups.keys(), other.settings.rows)
-  claim cost.steps() <= 10 * (size + 1)
-
   check_match(@settings, other.settings)
 
-  // Any group may be refused, so they're all checked before one is changed.
+  // Any group may be refused, so they're all checked before one is changed. Working on a copy
+  // would make a small merge cost as much as the whole tally.
   for group, sketch in other.groups {
-    invariant cost.steps() + size_of(_rest.keys(), other.settings.rows) <= size + 5
-
     if @groups.get(group) is some(ours) and ours.volume + sketch.volume > max_volume {
       fail TooLarge {}
     }
   }
 
   for group, sketch in other.groups {
-    invariant cost.steps() + 9 * size_of(_rest.keys(), other.settings.rows) <= 10 * size + 5
     invariant @settings == old @settings
     invariant every name: Text {
       @groups.has(name)

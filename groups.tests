@@ -93,6 +93,29 @@ test "fifty thousand shops' tallies are merged one by one in a moment" {
   expect total.whole().volume == 50_000
 }
 
+test "no small change to a large tally does work for its other groups" {
+  var total = grouped([(:red, 100_000_000_000)]).scaled(100_000_000_000)
+  for shop in 0..50_000 { total.add("shop {shop}/saw", 1) }
+
+  // Copying the other groups for each of these calls would take minutes, and time out.
+  (is_merge, is_new) = (each(false, true), each(false, true))
+  for shop in 0..50_000 {
+    key = if is_new { "depot {shop}/saw" } else { "shop {shop}/saw" }
+    if is_merge {
+      var sketch = GroupedSketch(small)
+      sketch.add(key, 1)
+      total.merge(sketch)
+      sketch.add("paint/red", 1)
+      expect total.merge(sketch) fails TooLarge {}
+    } else {
+      total.add(key, 1)
+      expect total.add("paint/red", 1) fails TooLarge {}
+    }
+
+    expect total.groups[group_of(key)].volume == if is_new { 1 } else { 2 }
+  }
+}
+
 test "a call that would overfill a group, or the whole, is refused and changes nothing" {
   full = grouped([(:saw, 1), (:red, 100_000_000_000)]).scaled(100_000_000_000)
   var sketch = copy full
