@@ -20,9 +20,19 @@ pub data Mismatch { ours: Settings, theirs: Settings }
 
 Mismatch is Shown {
   fn text(self) -> Text {
-    "a sketch with {@ours.rows} rows and seed {@ours.seed} doesn't match one with "
-      + "{@theirs.rows} rows and seed {@theirs.seed}"
+    "a sketch with {describe(@ours, @theirs)} doesn't match one with {describe(@theirs, @ours)}"
   }
+}
+
+// Gives the rows and the seed, and whichever of the other settings differ from `other`.
+fn describe(settings: Settings, other: Settings) -> Text {
+  var text = "{settings.rows} rows and seed {settings.seed}"
+  if settings.room != other.room { text.add(" and room for {settings.room}") }
+  if settings.longest_key != other.longest_key {
+    text.add(" and a longest key of {settings.longest_key}")
+  }
+
+  text
 }
 
 // Estimates the sum, over all keys, of the absolute difference between two tallies.

@@ -69,12 +69,26 @@ expect Confidence.of(each(0.0, 1.0, -0.5, 99.0, 0.0 / 0.0)) is none
 expect in_units(6143) == 1 and in_units(6144) == 2
 
 test "sketches with different settings aren't compared" {
-  theirs = each(Settings { rows: 65 }, Settings { rows: 64, seed: 1 })
+  theirs = each(
+    Settings { rows: 65 },
+    Settings { rows: 64, seed: 1 },
+    Settings { rows: 64, room: 1 },
+    Settings { rows: 64, longest_key: 63 },
+  )
+
   expect Sketch(small).distance(Sketch(theirs)) fails Mismatch { ours: small, theirs }
 }
 
 expect "{Mismatch { ours: small, theirs: Settings { seed: 7 } }}"
   == "a sketch with 64 rows and seed 0 doesn't match one with 1024 rows and seed 7"
+
+expect "{Mismatch { ours: Settings { room: 10 }, theirs: Settings { room: 20 } }}"
+  == "a sketch with 1024 rows and seed 0 and room for 10 doesn't match one with "
+    + "1024 rows and seed 0 and room for 20"
+
+expect "{Mismatch { ours: Settings { longest_key: 8 }, theirs: Settings {} }}"
+  == "a sketch with 1024 rows and seed 0 and a longest key of 8 doesn't match one with "
+    + "1024 rows and seed 0 and a longest key of 64"
 
 // The differences are all in one key, spread evenly, or a few large ones among many small.
 type Shape = single | even | skewed

@@ -8,15 +8,17 @@ part of tallygap
 pub type GroupedSketch { pub readonly settings: Settings, groups: Map<Text, Sketch> }
   claim every _, sketch in @groups { sketch.settings == @settings }
   claim every group, _ in @groups { not group.has('/') }
-  claim @groups.size > 0 or @settings.rows <= max_rows_without_groups
+  claim @groups.size > 0 or can_have_no_groups(@settings)
 
 // A group has a counter for each row, so a message with one is as long as the sketch that it
 // describes. A few bytes with none could ask for any amount of memory, were it not for this limit,
 // which is 16 MiB of counters.
 const max_rows_without_groups = 1 << 20
 
-// A reader tests the claims above, and those of each group's sketch.
-pub GroupedSketch is Bytes, Json
+// Whether a message can do without a group, which is also what carries the room and longest key.
+fn can_have_no_groups(settings: Settings) -> Bool {
+  settings.rows <= max_rows_without_groups and fits_header(settings)
+}
 
 pub data GroupGap { group: Text, distance: Distance }
 
@@ -27,7 +29,7 @@ pub fn GroupedSketch.new(settings: Settings = Settings {}) -> GroupedSketch {
   claim every _, sketch in result.groups { sketch.volume == 0 }
 
   var groups = Map<Text, Sketch>()
-  if settings.rows > max_rows_without_groups { groups[""] = Sketch(settings) }
+  if not can_have_no_groups(settings) { groups[""] = Sketch(settings) }
   GroupedSketch { settings, groups }
 }
 

@@ -139,7 +139,13 @@ test "a merge may fill a group exactly, whether or not the tally has it yet" {
 
 test "different settings are refused, even with no groups" {
   var sketch = GroupedSketch(small)
-  theirs = each(Settings {}, Settings { ..small, seed: 1 })
+  theirs = each(
+    Settings {},
+    Settings { ..small, seed: 1 },
+    Settings { ..small, room: 1 },
+    Settings { ..small, longest_key: 65 },
+  )
+
   expect sketch.split(GroupedSketch(theirs)) fails Mismatch { ours: small, theirs }
   expect sketch.merge(GroupedSketch(theirs)) fails Mismatch { ours: small, theirs }
 }
@@ -173,11 +179,11 @@ test "a group that's named twice is refused, so that neither is lost" {
 }
 
 // This is sent as a GroupedSketch is, but can hold what one can't.
-data Forged is Bytes, Json { settings: Settings, groups: Map<Text, Sketch> = Map() }
+data Forged is Bytes, Json { settings: Header, groups: Map<Text, Sketch> = Map() }
 
 test "a few bytes can't ask for more than 2^20 rows" {
   rows = each(1_048_576, 1_048_577, 4_000_000_000_000)
-  sent = Forged { settings: Settings { rows } }
+  sent = Forged { settings: Header { rows } }
   is_allowed = rows == 1_048_576
   expect (json.try_decode<GroupedSketch>(json.encode(sent)) is not none) == is_allowed
   expect (bytes.try_decode<GroupedSketch>(bytes.encode(sent)) is not none) == is_allowed
@@ -188,7 +194,7 @@ expect json.try_decode<GroupedSketch>(`{"settings":{"rows":4000000000000,"seed":
 
 test "a small group doesn't vouch for more rows than it has" {
   groups = grouped([(:saw, 1)]).groups
-  sent = Forged { settings: Settings { rows: 4_000_000_000_000 }, groups }
+  sent = Forged { settings: Header { rows: 4_000_000_000_000 }, groups }
   expect json.try_decode<GroupedSketch>(json.encode(sent)) is none
   expect bytes.try_decode<GroupedSketch>(bytes.encode(sent)) is none
 }

@@ -3,15 +3,18 @@
 
 part of tallygap
 
-import bytes { Bytes }
-import json { Json }
 import ./weights
 
 // With fewer rows, the highest confidences couldn't be met by any range.
 pub type Rows = Size where it >= 64
 
-// Two sketches can only be compared if these are the same. Four times the rows halves the error.
-pub data Settings { rows: Rows = 1024, seed: u64 = 0 }
+// Two sketches can only be compared if these are the same.
+pub data Settings {
+  rows: Rows = 1024,  // Four times the rows halves the error.
+  seed: u64 = 0,
+  room: Size = 0,          // How many differing keys a sketch should be able to name.
+  longest_key: Size = 64,  // The longest that it can name, in bytes.
+}
 
 // The most that the sizes of a sketch's updates may add up to. It keeps every counter, and the
 // difference between any two, inside an i128.
@@ -37,9 +40,6 @@ pub type Sketch {
   claim every counter in @counters {
     -@volume * weights.max_weight <= counter <= @volume * weights.max_weight
   }
-
-// A reader tests the claims above, so it refuses a sketch whose size or counters are impossible.
-pub Sketch is Bytes, Json
 
 // Returns the sketch of an empty tally.
 pub fn Sketch.new(settings: Settings = Settings {}) -> Sketch {

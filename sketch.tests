@@ -1,7 +1,7 @@
 import ./helpers { Key, sketch_of, small }
 
 // README.md gives these numbers.
-expect Sketch().settings == Settings { rows: 1024, seed: 0 }
+expect Sketch().settings == Settings { rows: 1024, seed: 0, room: 0, longest_key: 64 }
 expect max_volume == i128(Int(10).pow(11)) * Int(10).pow(11)
 expect "{TooLarge {}}" == "the sizes of a sketch's updates can't add up to more than 10^22"
 expect Rows.of(63) is none and Rows.of(64) == 64

@@ -6,4 +6,12 @@ pub module
 // Sketches come from other machines, so no index or sum may depend on their being honest.
 must only panic explicitly
 
-part sketch, distance, groups, central, proved, proofs/centrality, proofs/symmetry, proofs/tallies
+part sketch
+part distance
+part groups
+part central
+part messages
+part proved
+part proofs/centrality
+part proofs/symmetry
+part proofs/tallies

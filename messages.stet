@@ -1,0 +1,82 @@
+// How sketches are written as bytes or JSON, and which messages are refused.
+//
+// Releases from before there was room refuse bytes that have a field they don't know, so a message
+// still has just their fields. Unless the room and the longest key are the defaults, they follow a
+// sketch's counters. Those releases refuse such a sketch for its size, and so never misread one.
+
+part of tallygap
+
+import bytes { Bytes }
+import json { Json }
+
+data Header { rows: Rows = 1024, seed: u64 = 0 }
+data Message { settings: Header, volume: i128, counters: List<i128> }
+data GroupedMessage { settings: Header, groups: Map<Text, Sketch> }
+
+fn header_of(settings: Settings) -> Header { Header { rows: settings.rows, seed: settings.seed } }
+
+fn Header.settings(self) -> Settings { Settings { rows: @rows, seed: @seed } }
+
+fn fits_header(settings: Settings) -> Bool { header_of(settings).settings() == settings }
+
+pub Sketch is Bytes, Json
+
+pub Sketch is StandIn {
+  is_lossless = true
+  rejection = "must have the size and counters of a real sketch"
+
+  fn stand_in(self) -> Message {
+    var counters = copy @counters
+    if not fits_header(@settings) {
+      counters.push(@settings.room)
+      counters.push(@settings.longest_key)
+    }
+
+    Message { settings: header_of(@settings), volume: @volume, counters }
+  }
+
+  fn from_stand_in(take message: Message) -> Sketch? {
+    var settings = message.settings.settings(), counters = take message.counters
+    if counters.size > settings.rows {
+      longest_key = try Size.of(try counters.pop())
+      room = try Size.of(try counters.pop())
+      settings = Settings { ..settings, room, longest_key }
+    }
+
+    volume = message.volume
+    if counters.size != settings.rows or not (0 <= volume <= max_volume) { return none }
+    limit = volume * weights.max_weight
+    if not counters.all(counter => -limit <= counter <= limit) { return none }
+    Sketch { settings, volume, counters }
+  }
+}
+
+pub GroupedSketch is Bytes, Json
+
+pub GroupedSketch is StandIn {
+  is_lossless = true
+  rejection = "must have the settings and groups of a real sketch"
+
+  fn stand_in(self) -> GroupedMessage {
+    GroupedMessage { settings: header_of(@settings), groups: @groups }
+  }
+
+  fn from_stand_in(take message: GroupedMessage) -> GroupedSketch? {
+    claim every sent: GroupedSketch {
+      if message.settings == header_of(sent.settings) and message.groups == sent.groups {
+        result == sent
+      }
+    }
+
+    var settings = message.settings.settings()
+    for _, sketch in message.groups { settings = sketch.settings }
+
+    if header_of(settings) != message.settings { return none }
+    if message.groups.any((group, sketch) => group.has('/') or sketch.settings != settings) {
+      return none
+    }
+
+    if message.groups.is_empty() and not can_have_no_groups(settings) { return none }
+    GroupedSketch { settings, groups: message.groups }
+  }
+}
