@@ -38,7 +38,7 @@ spec fn estimates_among(sketches: [Sketch]) -> [[Int]] {
 }
 
 spec fn estimate_between(a: Sketch, b: Sketch) -> Int {
-  values = readings(differences(a.counters, b.counters))
+  values = readings(differences(a.rows(), b.rows()))
   values.first_where(value => has_rank(values, value, values.size / 2)) else 0
 }
 

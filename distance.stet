@@ -45,19 +45,19 @@ pub fn Sketch.distance(self, other: Sketch, confidence: Confidence = default_con
   }
 
   claim if succeeds {
-    if @counters == other.counters { result.high == 0 } else { result.low >= 1 }
+    if @rows() == other.rows() { result.high == 0 } else { result.low >= 1 }
   }
 
   claim if succeeds {
     is_summary(
       result,
-      differences(@counters, other.counters),
+      differences(@rows(), other.rows()),
       ranks.spare_rows(@settings.rows, confidence),
     )
   }
 
   check_match(@settings, other.settings)
-  summarize(row_gaps(@counters, other.counters), confidence)
+  summarize(row_gaps(@rows(), other.rows()), confidence)
 }
 
 // The estimate is the median of the rows' readings, or the higher of the middle two. The range

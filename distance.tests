@@ -1,5 +1,5 @@
 import random
-import ./helpers { Key, sketch_of, small, true_gap }
+import ./helpers { Key, sketch_of, roomy, small, true_gap }
 
 const zero = Distance { estimate: 0, low: 0, high: 0 }
 
@@ -145,3 +145,15 @@ test "no tolerance at all catches one missing item, and is undecided for equal t
 }
 
 expect Sketch(small).compare(Sketch(), 5) fails Mismatch { .. }
+
+test "room changes no distance, verdict or most central choice" (
+  tallies: [List<(Key, Int)>; 3],
+  tolerance: Int,
+) {
+  settings = each(roomy, Settings { ..roomy, longest_key: 4 })
+  (bare, spacious) = (tallies.map(t => sketch_of(t)), tallies.map(t => sketch_of(t, settings)))
+  expect spacious[0].volume == bare[0].volume
+  expect spacious[0].distance(spacious[1]) == bare[0].distance(bare[1])
+  expect spacious[0].compare(spacious[1], tolerance) == bare[0].compare(bare[1], tolerance)
+  expect most_central(spacious) == most_central(bare)
+}

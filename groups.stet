@@ -67,7 +67,7 @@ pub fn GroupedSketch.add(edit self, key: Str, change: Int) fails TooLarge {
       share = if group == group_of(key) { change } else { 0 }
       @groups.has(group) == ((old @groups).has(group) or group == group_of(key))
         and volume_in(@groups, group) == volume_in(old @groups, group) + i128(share).abs()
-        and every row in 0..@settings.rows {
+        and every row in 0..@settings.counter_count() {
           counter_in(@groups, group, row)
             == counter_in(old @groups, group, row) + share * key_weight(@settings, key, row)
         }
@@ -93,7 +93,7 @@ pub fn GroupedSketch.merge(edit self, other: GroupedSketch) fails Mismatch | Too
       @groups.has(group) == ((old @groups).has(group) or other.groups.has(group))
         and volume_in(@groups, group)
           == volume_in(old @groups, group) + volume_in(other.groups, group)
-        and every row in 0..@settings.rows {
+        and every row in 0..@settings.counter_count() {
           counter_in(@groups, group, row)
             == counter_in(old @groups, group, row) + counter_in(other.groups, group, row)
         }
@@ -124,7 +124,7 @@ pub fn GroupedSketch.merge(edit self, other: GroupedSketch) fails Mismatch | Too
     }
 
     invariant every name: Text {
-      every row in 0..@settings.rows {
+      every row in 0..@settings.counter_count() {
         counter_in(@groups, name, row)
           == counter_in(old @groups, name, row)
             + if _rest.has(name) { 0 } else { counter_in(other.groups, name, row) }
@@ -144,7 +144,7 @@ pub fn GroupedSketch.scaled(self, factor: Int) -> GroupedSketch fails TooLarge {
     every group: Text {
       result.groups.has(group) == @groups.has(group)
         and volume_in(result.groups, group) == volume_in(@groups, group) * i128(factor).abs()
-        and every row in 0..@settings.rows {
+        and every row in 0..@settings.counter_count() {
           counter_in(result.groups, group, row) == counter_in(@groups, group, row) * factor
         }
     }
@@ -211,8 +211,8 @@ pub fn GroupedSketch.split(
 
     ours = @groups.get(group) else empty
     theirs = other.groups.get(group) else empty
-    prove differences(ours.counters, theirs.counters) == differences_in(self, other, group)
-    prove (ours.counters != theirs.counters) == differs_in(self, other, group)
+    prove differences(ours.rows(), theirs.rows()) == differences_in(self, other, group)
+    prove (ours.rows() != theirs.rows()) == differs_in(self, other, group)
     distance = ours.distance(theirs, confidence)
     if distance.estimate > 0 { gaps.push(GroupGap { group, distance }) }
   }

@@ -1,4 +1,4 @@
-import ./helpers { small }
+import ./helpers { roomy, small }
 
 table Item | key: Str    | group: Str {
   saw      | "tools/saw" | "tools"
@@ -14,8 +14,8 @@ fn grouped(updates: [(Item, Int)], settings: Settings = small) -> GroupedSketch 
   sketch
 }
 
-fn plain(updates: [(Item, Int)]) -> Sketch {
-  var sketch = Sketch(small)
+fn plain(updates: [(Item, Int)], settings: Settings = small) -> Sketch {
+  var sketch = Sketch(settings)
   for (item, change) in updates { sketch.add(item.key, change) }
   sketch
 }
@@ -215,4 +215,12 @@ test "a tally that was grouped, merged and rescaled is at zero from one that was
   streamed: List<(Item, Int)> = [(:awl, -6), (:red, 6), (:saw, -15)]
   expect sketch.scaled(-3).split(grouped(streamed)).is_empty()
   expect sketch.whole().scaled(-3).distance(plain(streamed)).high == 0
+}
+
+test "room changes no split, and the whole is still a plain sketch of the same updates" (
+  ours: List<(Item, Int)>,
+  theirs: List<(Item, Int)>,
+) {
+  expect grouped(ours, roomy).split(grouped(theirs, roomy)) == grouped(ours).split(grouped(theirs))
+  expect grouped(ours, roomy).whole() == plain(ours, roomy)
 }

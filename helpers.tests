@@ -4,6 +4,7 @@ import ./tallygap { Settings, Sketch }
 pub type Key = bolts | nuts | washers
 
 pub const small = Settings { rows: 64 }
+pub const roomy = Settings { rows: 64, room: 3, longest_key: 12 }
 
 pub fn sketch_of(updates: [(Key, Int)], settings: Settings = small) -> Sketch {
   var sketch = Sketch(settings)

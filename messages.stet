@@ -40,11 +40,15 @@ pub Sketch is StandIn {
     if counters.size > settings.rows {
       longest_key = try Size.of(try counters.pop())
       room = try Size.of(try counters.pop())
+      if not can_be_counted(settings.rows, Table { seed: settings.seed, room, longest_key }) {
+        return none
+      }
+
       settings = Settings { ..settings, room, longest_key }
     }
 
     volume = message.volume
-    if counters.size != settings.rows or not (0 <= volume <= max_volume) { return none }
+    if counters.size != settings.counter_count() or not (0 <= volume <= max_volume) { return none }
     limit = volume * weights.max_weight
     if not counters.all(counter => -limit <= counter <= limit) { return none }
     Sketch { settings, volume, counters }

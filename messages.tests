@@ -1,4 +1,4 @@
-import ./helpers { Key, sketch_of, small }
+import ./helpers { Key, roomy, sketch_of, small }
 
 type Few = Int where 0 <= it <= 3
 
@@ -27,6 +27,36 @@ test "an impossible room or longest key is refused" {
   impossible = each(-1, (1 << 56) + 1, i128.max_value(), i128.min_value())
   expect received_with([0, impossible]) is none and received_with([impossible, 8]) is none
   expect received_with([8]) is none and received_with([0, 0, 8]) is none
+}
+
+test "a few bytes can't ask for a large table" {
+  huge = each(1, 1 << 20, 1 << 40, 1 << 56)
+  expect received_with([huge, 64]) is none and received_with([1, huge]) is none
+  expect received_with([huge, huge]) is none
+}
+
+test "a table with too few or too many counters, or an impossible one, is refused" {
+  sketch = sketch_of([(:bolts, 1)], roomy)
+  var message = sketch.stand_in()
+  expect Sketch.from_stand_in(message) == sketch
+
+  match each(0..4) {
+    0 => _ = message.counters.remove(100)
+    1 => message.counters.insert(100, 0)
+    2 => message.counters[100] = weights.max_weight + 1
+    else => message.counters[100] = i128.min_value()
+  }
+
+  expect Sketch.from_stand_in(message) is none
+}
+
+test "with room for 100 keys, even the fullest sketch is under 100 KB" {
+  empty = Sketch(Settings { room: 100, seed: u64.max_value() })
+
+  // Both halves of this number take the most bytes that they can.
+  counter = max_volume * weights.max_weight - 1
+  counters = List.filled(empty.counters.size, counter)
+  expect bytes.encode(Sketch { ..empty, volume: max_volume, counters }).size < 90_000
 }
 
 test "a grouped sketch whose groups disagree on the room or the longest key is refused" {

@@ -110,14 +110,12 @@ pub proof fn split_is_symmetric(a: GroupedSketch, b: GroupedSketch, confidence: 
 
 // If more than half of the sketches agree, a stray one is never chosen, whatever the strays hold.
 pub proof fn a_majority_is_most_central(sketches: [Sketch], shared: Sketch) {
-  require 2 * sketches.count(sketch => sketch.counters == shared.counters) > sketches.size
-  claim if most_central(sketches) returns some(chosen) {
-    sketches[chosen].counters == shared.counters
-  }
+  require 2 * sketches.count(sketch => sketch.rows() == shared.rows()) > sketches.size
+  claim if most_central(sketches) returns some(chosen) { sketches[chosen].rows() == shared.rows() }
 
   if most_central(sketches) returns some(chosen)
-      and sketches[chosen].counters != shared.counters
-      and sketches.find_where(sketch => sketch.counters == shared.counters) is some(member) {
+      and sketches[chosen].rows() != shared.rows()
+      and sketches.find_where(sketch => sketch.rows() == shared.rows()) is some(member) {
     a_stray_has_a_higher_total(sketches, member, chosen)
   }
 }
@@ -291,7 +289,7 @@ spec fn is_grouped_sketch_of(sketch: GroupedSketch, updates: [Update]) -> Bool {
   }
     and every group: Text {
       volume_in(sketch.groups, group) == volume_of(in_group(updates, group))
-        and every row in 0..sketch.settings.rows {
+        and every row in 0..sketch.settings.counter_count() {
           counter_in(sketch.groups, group, row)
             == projection(in_group(updates, group), sketch.settings, row)
         }

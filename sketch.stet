@@ -3,6 +3,7 @@
 
 part of tallygap
 
+import ./cells { Table }
 import ./weights
 
 // With fewer rows, the highest confidences couldn't be met by any range.
@@ -14,7 +15,16 @@ pub data Settings {
   seed: u64 = 0,
   room: Size = 0,          // How many differing keys a sketch should be able to name.
   longest_key: Size = 64,  // The longest that it can name, in bytes.
+} where can_be_counted(rows, Table { seed, room, longest_key })
+
+// No machine has the memory for settings that fail this.
+fn can_be_counted(rows: Rows, table: Table) -> Bool { rows + table.size() <= Size.largest() }
+
+fn Settings.table(self) -> Table {
+  Table { seed: @seed, room: @room, longest_key: @longest_key }
 }
+
+fn Settings.counter_count(self) -> Size { Size(@rows + @table().size()) }
 
 // The most that the sizes of a sketch's updates may add up to. It keeps every counter, and the
 // difference between any two, inside an i128.
@@ -29,17 +39,20 @@ TooLarge is Shown {
   }
 }
 
-// Each row's counter is the sum, over all keys, of a key's quantity times its weight in that row.
+// Each counter is the sum, over all keys, of a key's quantity times its weight there. The rows come
+// first, and measure distances. Any counters after them are the table that names keys.
 pub type Sketch {
   pub readonly settings: Settings,
   pub readonly volume: i128,  // The sum of the sizes of its updates.
   counters: List<i128>,
 }
-  claim @counters.size == @settings.rows
+  claim @counters.size == @settings.counter_count()
   claim 0 <= @volume <= max_volume
   claim every counter in @counters {
     -@volume * weights.max_weight <= counter <= @volume * weights.max_weight
   }
+
+fn Sketch.rows(self) -> [i128] { @counters[..@settings.rows] }
 
 // Returns the sketch of an empty tally.
 pub fn Sketch.new(settings: Settings = Settings {}) -> Sketch {
@@ -47,7 +60,7 @@ pub fn Sketch.new(settings: Settings = Settings {}) -> Sketch {
   claim result.settings == settings and result.volume == 0
   claim every counter in result.counters { counter == 0 }
 
-  Sketch { settings, volume: 0, counters: List.filled(settings.rows, i128(0)) }
+  Sketch { settings, volume: 0, counters: List.filled(settings.counter_count(), i128(0)) }
 }
 
 // Increases a key's quantity by `change`, or decreases it if that's negative.
@@ -68,7 +81,9 @@ pub fn Sketch.add(edit self, key: [u8], change: Int) fails TooLarge {
   volume = @volume + i128(change).abs()
   if volume > max_volume { fail TooLarge {} }
 
-  weights.project(edit @counters, weights.fingerprint(@settings.seed, key), change)
+  rows = @settings.rows
+  weights.project(edit @counters[..rows], weights.fingerprint(@settings.seed, key), change)
+  @settings.table().add(edit @counters[rows..], key, change)
   @volume = volume
 }
 
@@ -118,6 +133,7 @@ pub fn Sketch.scaled(self, factor: Int) -> Sketch fails TooLarge {
 
 spec fn key_weight(settings: Settings, key: [u8], row: Int) -> Int {
   // A proof's lists and numbers have no limits, but no real key or row is outside these.
-  if key.size > Size.max_items() or not (0 <= row < settings.rows) { return 0 }
+  if key.size > Size.max_items() or not (0 <= row < settings.counter_count()) { return 0 }
+  if row >= settings.rows { return settings.table().weight(key, row - settings.rows) }
   weights.weight(weights.fingerprint(settings.seed, key), row)
 }

@@ -1,4 +1,4 @@
-import ./helpers { Key, sketch_of, small }
+import ./helpers { Key, sketch_of, roomy, small }
 
 // README.md gives these numbers.
 expect Sketch().settings == Settings { rows: 1024, seed: 0, room: 0, longest_key: 64 }
@@ -36,18 +36,20 @@ test "an update may fill a sketch, and one that goes past that changes nothing" 
 }
 
 test "the largest changes cancel exactly" {
-  var sketch = Sketch()
+  settings = each(Settings {}, roomy)
+  var sketch = Sketch(settings)
   for change in [Int.min_value(), Int.max_value(), 1] { sketch.add("", change) }
-  expect sketch.counters == Sketch().counters
+  expect sketch.counters == Sketch(settings).counters
 }
 
 test "merging is the same as streaming both sets of updates into one sketch" (
   first: List<(Key, Int)>,
   second: List<(Key, Int)>,
 ) {
-  var merged = sketch_of(first)
-  merged.merge(sketch_of(second))
-  expect merged == sketch_of(first + second)
+  settings = each(small, roomy)
+  var merged = sketch_of(first, settings)
+  merged.merge(sketch_of(second, settings))
+  expect merged == sketch_of(first + second, settings)
 }
 
 test "a merge that's refused changes nothing" {
@@ -65,7 +67,8 @@ test "a merge that's refused changes nothing" {
 test "scaling is the same as streaming scaled updates" (updates: List<(Key, i32)>, factor: i32) {
   plain = updates.map(((key, change)) => (key, Int(change)))
   scaled = updates.map(((key, change)) => (key, Int(change) * factor))
-  expect sketch_of(plain).scaled(factor) == sketch_of(scaled)
+  settings = each(small, roomy)
+  expect sketch_of(plain, settings).scaled(factor) == sketch_of(scaled, settings)
 }
 
 test "tallies in pairs and in threes are equal once both are in single items" {

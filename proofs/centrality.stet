@@ -3,12 +3,12 @@
 part of tallygap
 
 proof fn estimate_is_the_median(a: Sketch, b: Sketch, estimate: Int) {
-  spec values = readings(differences(a.counters, b.counters))
+  spec values = readings(differences(a.rows(), b.rows()))
 
   require has_rank(
-    readings(differences(a.counters, b.counters)),
+    readings(differences(a.rows(), b.rows())),
     estimate,
-    differences(a.counters, b.counters).size / 2,
+    differences(a.rows(), b.rows()).size / 2,
   )
 
   claim estimate_between(a, b) == estimate
@@ -19,19 +19,19 @@ proof fn estimate_is_the_median(a: Sketch, b: Sketch, estimate: Int) {
 proof fn estimate_is_symmetric(a: Sketch, b: Sketch) {
   claim estimate_between(a, b) == estimate_between(b, a)
 
-  prove differences(a.counters, b.counters) == differences(b.counters, a.counters)
+  prove differences(a.rows(), b.rows()) == differences(b.rows(), a.rows())
 }
 
 proof fn estimate_is_zero_for_equals(a: Sketch, b: Sketch) {
-  require a.counters == b.counters
+  require a.rows() == b.rows()
   claim estimate_between(a, b) == 0
 }
 
 proof fn estimate_is_positive_for_others(a: Sketch, b: Sketch) {
-  require a.settings == b.settings, a.counters != b.counters
+  require a.settings == b.settings, a.rows() != b.rows()
   claim estimate_between(a, b) >= 1
 
-  gaps = differences(a.counters, b.counters)
+  gaps = differences(a.rows(), b.rows())
   values = readings(gaps)
   prove not gaps.all(gap => gap == 0)
   rank_is_taken(values, values.size / 2, 0, values.sum())
@@ -51,14 +51,14 @@ proof fn shortest_is_zero_for_equals(sketches: [Sketch], from: Int, to: Int, sto
   require every sketch in sketches { sketch.settings == sketches[0].settings }
   require 0 <= from < sketches.size, 0 <= to < sketches.size, 0 <= stops <= sketches.size
   claim (shortest(estimates_among(sketches), from, to, stops) == 0)
-    == (sketches[from].counters == sketches[to].counters)
+    == (sketches[from].rows() == sketches[to].rows())
   decreases stops
 
   if stops > 0 {
     shortest_is_zero_for_equals(sketches, from, to, stops - 1)
     shortest_is_zero_for_equals(sketches, from, stops - 1, stops - 1)
     shortest_is_zero_for_equals(sketches, stops - 1, to, stops - 1)
-  } else if sketches[from].counters == sketches[to].counters {
+  } else if sketches[from].rows() == sketches[to].rows() {
     estimate_is_zero_for_equals(sketches[from], sketches[to])
   } else {
     estimate_is_positive_for_others(sketches[from], sketches[to])
@@ -100,8 +100,8 @@ proof fn no_detour_is_shorter(direct: [[Int]], from: Int, via: Int, to: Int, sto
 proof fn a_stray_has_a_higher_total(sketches: [Sketch], member: Int, stray: Int) {
   require every sketch in sketches { sketch.settings == sketches[0].settings }
   require 0 <= member < sketches.size, 0 <= stray < sketches.size
-  require sketches[stray].counters != sketches[member].counters
-  require 2 * sketches.count(sketch => sketch.counters == sketches[member].counters) > sketches.size
+  require sketches[stray].rows() != sketches[member].rows()
+  require 2 * sketches.count(sketch => sketch.rows() == sketches[member].rows()) > sketches.size
   claim total_from(estimates_among(sketches), member) < total_from(estimates_among(sketches), stray)
 
   direct = estimates_among(sketches)
@@ -109,7 +109,7 @@ proof fn a_stray_has_a_higher_total(sketches: [Sketch], member: Int, stray: Int)
   between = shortest(direct, stray, member, count)
   shortest_is_zero_for_equals(sketches, stray, member, count)
   shortest_is_symmetric(sketches, stray, member, count)
-  changes = sketches.map(sketch => if sketch.counters == sketches[member].counters {
+  changes = sketches.map(sketch => if sketch.rows() == sketches[member].rows() {
     -between
   } else {
     between
@@ -123,8 +123,7 @@ proof fn a_stray_has_a_higher_total(sketches: [Sketch], member: Int, stray: Int)
   }
 
   prove changes.sum()
-    == between
-      * (count - 2 * sketches.count(sketch => sketch.counters == sketches[member].counters))
+    == between * (count - 2 * sketches.count(sketch => sketch.rows() == sketches[member].rows()))
   prove total_from(direct, member)
     <= total_from(direct, stray) + range_list(0, count).sum(to => changes[to])
 }

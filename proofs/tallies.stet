@@ -66,7 +66,7 @@ proof fn scaling_is_linear(updates: [Update], factor: Int, settings: Settings) {
     scaling_multiplies_volume(updates, factor)
   }
 
-  claim every row in 0..settings.rows {
+  claim every row in 0..settings.counter_count() {
     projection(times(updates, factor), settings, row) == projection(updates, settings, row) * factor
   } by {
     scaling_projects(updates, factor, settings, row)
@@ -97,9 +97,11 @@ proof fn one_update_is_in_one_group(key: Text, change: Int, settings: Settings) 
   claim group_of(key) == group_name(key)
   claim every group: Text {
     share = if group == group_name(key) { change } else { 0 }
-    volume_of(in_group(updates, group)) == share.abs() and every row in 0..settings.rows {
-      projection(in_group(updates, group), settings, row) == share * key_weight(settings, key, row)
-    }
+    volume_of(in_group(updates, group)) == share.abs()
+      and every row in 0..settings.counter_count() {
+        projection(in_group(updates, group), settings, row)
+          == share * key_weight(settings, key, row)
+      }
   }
 }
 
@@ -107,7 +109,7 @@ proof fn groups_join(first: [Update], second: [Update], settings: Settings) {
   claim every group: Text {
     (both, a, b) =
       (in_group(first + second, group), in_group(first, group), in_group(second, group))
-    volume_of(both) == volume_of(a) + volume_of(b) and every row in 0..settings.rows {
+    volume_of(both) == volume_of(a) + volume_of(b) and every row in 0..settings.counter_count() {
       projection(both, settings, row) == projection(a, settings, row) + projection(b, settings, row)
     }
   }
@@ -116,9 +118,10 @@ proof fn groups_join(first: [Update], second: [Update], settings: Settings) {
 proof fn groups_scale(updates: [Update], factor: Int, settings: Settings) {
   claim every group: Text {
     (scaled, part) = (in_group(times(updates, factor), group), in_group(updates, group))
-    volume_of(scaled) == volume_of(part) * factor.abs() and every row in 0..settings.rows {
-      projection(scaled, settings, row) == projection(part, settings, row) * factor
-    }
+    volume_of(scaled) == volume_of(part) * factor.abs()
+      and every row in 0..settings.counter_count() {
+        projection(scaled, settings, row) == projection(part, settings, row) * factor
+      }
   } by {
     scaling_keeps_groups(updates, factor, group)
     scaling_is_linear(in_group(updates, group), factor, settings)
@@ -148,7 +151,7 @@ proof fn sum_in_groups(
 proof fn groups_make_the_whole(sketch: GroupedSketch, updates: [Update]) {
   require is_grouped_sketch_of(sketch, updates)
   claim sketch.groups.values().sum(part => part.volume) == volume_of(updates)
-  claim every row in 0..sketch.settings.rows {
+  claim every row in 0..sketch.settings.counter_count() {
     total_counter(sketch.groups, row) == projection(updates, sketch.settings, row)
   } by {
     groups_make_the_row(sketch, updates, row)
@@ -164,7 +167,7 @@ proof fn groups_make_the_whole(sketch: GroupedSketch, updates: [Update]) {
 }
 
 proof fn groups_make_the_row(sketch: GroupedSketch, updates: [Update], row: Int) {
-  require is_grouped_sketch_of(sketch, updates), 0 <= row < sketch.settings.rows
+  require is_grouped_sketch_of(sketch, updates), 0 <= row < sketch.settings.counter_count()
   claim total_counter(sketch.groups, row) == projection(updates, sketch.settings, row)
 
   entries = sketch.groups.entry_list()

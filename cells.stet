@@ -1,0 +1,86 @@
+// The table that lets two sketches name the keys that differ. It's an invertible Bloom lookup
+// table.
+//
+// A key is spelled as a few whole numbers, its words, and has one cell in each part of the table.
+// An update adds its change times each word to those cells. Equal quantities then cancel when one
+// table is subtracted from another, and leave just the keys that differ.
+//
+// Sketches outlive a release and cross between machines, so no word or cell may ever change.
+
+import siphash
+import splitmix
+import ./weights { Weight }
+
+pub data Table { seed: u64, room: Size, longest_key: Size }
+
+// Two keys that share all of their cells can't be told apart. With this many parts, and the spare
+// cells in each, that's rare even in a small table.
+const parts = 5
+const spare_cells = 16
+
+// A key's words are 1, a check, its size and then its bytes. None is larger than a weight can be,
+// so a cell's counters keep to the same limit as a row's.
+const bytes_per_word = 6
+const amount_word = 0
+const check_word = 1
+const size_word = 2
+const first_key_word = 3
+
+// Five parts need over 1.43 cells for each key, and this gives 1.67.
+fn Table.cells_per_part(self) -> Size {
+  if @room == 0 { 0 } else { @room / 3 + spare_cells }
+}
+
+fn word_count(key_size: Size) -> Size { first_key_word + key_size.ceil_div(bytes_per_word) }
+
+// Returns how many counters the table takes.
+pub fn Table.size(self) -> i128 { parts * i128(@cells_per_part()) * word_count(@longest_key) }
+
+// This has another key than a fingerprint does, so keys that the rows confuse are told apart here.
+fn Table.hash(self, key: [u8]) -> u64 { siphash.siphash13([1; 16], @seed, key) }
+
+fn Table.cell_of(self, hash: u64, part: Int) -> Int {
+  require @room > 0, 0 <= part < parts
+
+  random = splitmix.mix(hash +% u64(part) *% splitmix.increment)
+  part * @cells_per_part() + Int(random % u64(@cells_per_part()))
+}
+
+// A key that's too long is cut short. It then fails its check, and so is never named.
+fn Table.kept_part(self, key: [u8]) -> [u8] { key.first_items(@longest_key) }
+
+fn word(kept: [u8], hash: u64, index: Size) -> Weight {
+  if index == amount_word { return 1 }
+  if index == check_word { return Int(hash >> 16) }
+  if index == size_word { return kept.size }
+
+  // The last word is padded with zeros.
+  start = (index - first_key_word) * bytes_per_word
+  var value = 0
+  for at in reverse start..start + bytes_per_word { value = value * 256 + (kept.get(at) else 0) }
+  value
+}
+
+// What one of a key adds to the counter at `position`.
+pub fn Table.weight(self, key: [u8], position: Size) -> Weight {
+  require position < @size()
+
+  width = word_count(@longest_key)
+  cell = position / width
+  if cell != @cell_of(@hash(key), cell / @cells_per_part()) { return 0 }
+  word(@kept_part(key), @hash(key), position % width)
+}
+
+// Adds `change` of a key to its cells.
+pub fn Table.add(self, edit counters: [i128], key: [u8], change: i128) {
+  if @room == 0 { return }
+
+  hash = @hash(key)
+  kept = @kept_part(key)
+  for part in 0..parts {
+    start = @cell_of(hash, part) * word_count(@longest_key)
+    for index in 0..word_count(kept.size) {
+      counters[start + index] += change * word(kept, hash, index)
+    }
+  }
+}
