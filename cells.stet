@@ -84,3 +84,51 @@ pub fn Table.add(self, edit counters: [i128], key: [u8], change: i128) {
     }
   }
 }
+
+// The most that the sizes of a list's amounts may add up to, which is more than two sketches hold.
+const max_total: i128 = 1 << 75
+
+pub type Amount = i128 where -max_total <= it <= max_total
+
+// Returns the key that a cell holds `amount` of, if it holds no other.
+fn Table.lone_key(self, cell: [i128], amount: Amount) -> List<u8>? {
+  if amount == 0 { return none }
+  size = try Size.of(cell[size_word] / amount)
+  if size > @longest_key { return none }
+
+  // If the cell holds several keys then these bytes are nonsense, and fail the check.
+  var key = List<u8>()
+  for index in first_key_word..word_count(size) {
+    key.extend(u64.wrap(cell[index] / amount).le_bytes()[..bytes_per_word])
+  }
+
+  key.truncate(size)
+  if cell[check_word] != amount * word(key, @hash(key), check_word) { return none }
+  key
+}
+
+// Returns every key in a table with its amount, or none if they can't all be told apart. Taking out
+// a key that's alone in one cell may leave others alone in the rest of its cells, and so on.
+pub fn Table.peel(self, take counters: List<i128>) -> Map<List<u8>, Amount>? {
+  cell_count = parts * @cells_per_part()
+  width = word_count(@longest_key)
+  var found = Map<List<u8>, Amount>(), total: i128 = 0
+  var pending = List.filled_by(cell_count, cell => cell)
+  while pending.pop() is some(cell) {
+    start = cell * width
+    amount = Amount.of(counters[start + amount_word]) else continue
+    key = @lone_key(counters[start..start + width], amount) else continue
+
+    // A real key comes out once, and leaves a cell empty for good. A forged table could keep
+    // giving keys, with larger and larger amounts.
+    total += amount.abs()
+    if found.has(key) or found.size >= cell_count or total > max_total { return none }
+
+    @add(edit counters, key, -amount)
+    hash = @hash(key)
+    for part in 0..parts { pending.push(@cell_of(hash, part)) }
+    found[key] = amount
+  }
+
+  if counters.all(counter => counter == 0) { found } else { none }
+}

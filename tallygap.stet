@@ -9,6 +9,7 @@ must only panic explicitly
 part sketch
 part distance
 part groups
+part keys
 part central
 part messages
 part proved

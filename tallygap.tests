@@ -30,3 +30,10 @@ test "a grouped sketch is made, written and read as it was in the first version"
   expect bytes.try_decode<GroupedSketch>(grouped_bytes) == sketch
   expect json.try_decode<GroupedSketch>(grouped_json) == sketch
 }
+
+test "a sketch from the first version has no room, so it can only list no keys" {
+  sketch = bytes.try_decode<Sketch>(plain_bytes) else panic("it's a real one")
+  expect sketch.settings.room == 0 and sketch.settings.longest_key == 64
+  expect sketch.differing_keys(sketch) == []
+  expect sketch.differing_keys(Sketch(sketch.settings)) is none
+}

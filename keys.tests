@@ -1,0 +1,211 @@
+import random
+import ./helpers { Key, roomy, sketch_of, small }
+
+const ten = Settings { room: 10 }
+
+fn holding(updates: [(Str, Int)], settings: Settings = ten) -> Sketch {
+  var sketch = Sketch(settings)
+  for (key, change) in updates { sketch.add(key, change) }
+  sketch
+}
+
+// Holds `quantity` of each key from k{first} up to k{end}, but not that one.
+fn numbered(first: Int, end: Int, quantity: Int) -> Sketch {
+  var sketch = Sketch(ten)
+  for number in first..end { sketch.add("k{number}", quantity) }
+  sketch
+}
+
+fn gap(key: [u8], amount: i128) -> KeyGap<List<u8>> { KeyGap { key, amount } }
+
+// The list, worked out from the whole tallies.
+fn true_list(ours: [(List<u8>, Int)], theirs: [(List<u8>, Int)]) -> List<KeyGap<List<u8>>> {
+  var amounts = Map<List<u8>, i128>()
+  for (key, change) in ours { amounts.get_or_insert(key, 0) += change }
+  for (key, change) in theirs { amounts.get_or_insert(key, 0) -= change }
+  amounts
+    .map((key, amount) => gap(key, amount))
+    .filter(entry => entry.amount != 0)
+    .sorted_by(entry => entry.key[..])
+    .sorted_by(entry => -entry.amount.abs())
+}
+
+fn streamed(updates: [(List<u8>, Int)], settings: Settings) -> Sketch {
+  var sketch = Sketch(settings)
+  for (key, change) in updates { sketch.add(key, change) }
+  sketch
+}
+
+test "the list has the keys that differ, and swapping changes only its signs" {
+  ours = holding([("bolts", 900), ("bolts", -200), ("washers", 50)])
+  theirs = holding([("washers", 50), ("bolts", 100), ("nuts", 400)])
+  expect ours.differing_keys(theirs) == [gap("bolts", 600), gap("nuts", -400)]
+  expect theirs.differing_keys(ours) == [gap("bolts", -600), gap("nuts", 400)]
+  expect ours.distance(theirs) == Distance { estimate: 949, low: 844, high: 1116 }
+}
+
+test "one key among a hundred thousand is named, and put right" {
+  set_time_limit(120s)
+  ours = numbered(0, 100_000, 50)
+  var theirs = copy ours
+  theirs.add("k77", -4000)
+  expect ours.differing_keys(theirs) == [gap("k77", 4000)]
+
+  theirs.add("k77", 4000)
+  expect ours.differing_keys(theirs) == [] and ours.distance(theirs).high == 0
+}
+
+test "keys are named byte for byte, and ties go by their bytes" {
+  var ours = holding([("b", 5), ("a", -5), ("", 5)])
+  ours.add(['a', 0], 7)
+  ours.add([255], 1)
+
+  expected = [gap(['a', 0], 7), gap("", 5), gap("a", -5), gap("b", 5), gap([255], 1)]
+  for format in Format.all {
+    expect ours.sent_as(format).differing_keys(Sketch(ten)) == expected
+  }
+
+  expect ours.differing_keys(Sketch(ten)) == expected
+}
+
+test "too many keys can't be listed until a merge leaves few" {
+  ours = numbered(0, 10_000, 1)
+  var theirs = Sketch(ten)
+  expect ours.differing_keys(theirs) is none
+
+  theirs.merge(numbered(3, 10_000, 1))
+  expect ours.differing_keys(theirs) == [gap("k0", 1), gap("k1", 1), gap("k2", 1)]
+}
+
+test "a key that's too long is only an obstacle while it differs" {
+  settings = Settings { ..ten, longest_key: 8 }
+  var ours = holding([("spanner-set", 3), ("12345678", 2)], settings)
+  theirs = holding([("spanner-set", 3)], settings)
+  expect ours.differing_keys(theirs) == [gap("12345678", 2)]
+
+  ours.add("spanner-set", 1)
+  expect ours.differing_keys(theirs) is none
+  expect ours.distance(theirs)
+    == holding([("spanner-set", 1), ("12345678", 2)], Settings {}).distance(Sketch())
+}
+
+test "a key of the longest size is named, and one more byte is too long" {
+  longest_key = each(0, 1, 5, 6, 7, 64, 1000)
+  settings = Settings { ..small, room: 1, longest_key }
+  key = List.filled(longest_key, each<u8>(0, 255))
+  expect streamed([(key, -3)], settings).differing_keys(Sketch(settings)) == [gap(key, -3)]
+  expect streamed([(key + [0], -3)], settings).differing_keys(Sketch(settings)) is none
+  expect streamed([(key + [0], 3)], settings).differing_keys(streamed([(key, 3)], settings)) is none
+}
+
+test "the largest amount is exact, and a refused update leaves it" {
+  var ours = holding([("gold", Int(10).pow(18))]).scaled(10_000)
+  theirs = holding([("gold", -Int(10).pow(18))]).scaled(10_000)
+  expected = [gap("gold", 20_000_000_000_000_000_000_000)]
+  expect ours.differing_keys(theirs) == expected
+  expect ours.add("silver", 1) fails TooLarge {}
+  expect ours.differing_keys(theirs) == expected
+}
+
+test "sketches with different rooms are a mismatch" {
+  twenty = Settings { room: 20 }
+  var sketch = Sketch(ten)
+  expect sketch.differing_keys(Sketch(twenty)) fails Mismatch { ours: ten, theirs: twenty }
+  expect sketch.distance(Sketch(twenty)) fails Mismatch { ours: ten, theirs: twenty }
+  expect sketch.merge(Sketch(twenty)) fails Mismatch { ours: ten, theirs: twenty }
+}
+
+test "equal tallies give an empty list in any order, even with no room" (
+  updates: List<(Key, Int)>,
+  seed: u64,
+) {
+  var others = updates + [(:nuts, 77), (:nuts, -77)], rng = random.new(seed)
+  rng.shuffle(edit others)
+
+  settings = Settings { ..each(small, roomy, Settings { ..roomy, longest_key: 0 }), seed }
+  expect sketch_of(updates, settings).differing_keys(sketch_of(others, settings)) == []
+}
+
+test "any list is the true one, and there's one if the keys fit with room to spare" (
+  ours: List<(List<u8>, Int)>,
+  theirs: List<(List<u8>, Int)>,
+  shared: List<(List<u8>, Int)>,
+) {
+  settings = Settings { ..small, room: each(0, 1, 200), longest_key: each(3, 64) }
+  (a, b) = (streamed(ours + shared, settings), streamed(shared + theirs, settings))
+  expected = true_list(ours, theirs)
+  listed = a.differing_keys(b)
+  if expected.any(entry => entry.key.size > settings.longest_key) {
+    expect listed is none
+  } else if expected.size <= settings.room.ceil_div(10) or listed is not none {
+    expect listed == expected
+  }
+
+  expect b.differing_keys(a) == listed.map(keys => keys.map(entry => gap(entry.key, -entry.amount)))
+}
+
+test "adding a list's amounts to the second sketch puts it right" (
+  ours: List<(Key, i32)>,
+  theirs: List<(Key, i32)>,
+) {
+  first = sketch_of(ours.map(((key, change)) => (key, Int(change))), roomy)
+  var second = sketch_of(theirs.map(((key, change)) => (key, Int(change))), roomy)
+  keys = first.differing_keys(second) else panic("there's room for all three")
+  for entry in keys { second.add(entry.key, Int(entry.amount)) }
+  expect first.distance(second).high == 0 and first.differing_keys(second) == []
+}
+
+test "around the point where the table fills up, a list is whole or missing" {
+  var lists = 0
+  for count in 40..90 {
+    settings = Settings { ..small, room: 10, seed: u64(count) }
+    updates = List.filled_by(count, number => (copy "k{number}".bytes, number % 3 * 2 - 3))
+    if streamed(updates, settings).differing_keys(Sketch(settings)) is some(keys) {
+      expect keys == true_list(updates, [])
+      lists += 1
+    }
+  }
+
+  expect 10 <= lists <= 40
+}
+
+test "two keys that the rows confuse are still named" {
+  ours = holding([("kflabnndjmjkfelo", 9)])
+  theirs = holding([("aeianlclngobkcka", 9)])
+  expect ours.distance(theirs).high == 0
+  expect ours.differing_keys(theirs) == [gap("aeianlclngobkcka", -9), gap("kflabnndjmjkfelo", 9)]
+}
+
+test "damage to any one counter gives no list" {
+  sketch = sketch_of([(:bolts, 2), (:nuts, -1)], roomy)
+  for at in 0..sketch.counters.size {
+    var counters = copy sketch.counters
+    counters[at] += 1
+    expect Sketch { ..sketch, counters }.differing_keys(Sketch(roomy)) is none
+  }
+}
+
+test "a table that's at odds with its rows gives no list" {
+  rows = sketch_of([(:bolts, 2)], roomy).rows()
+  other = sketch_of(each<List<(Key, Int)>>([], [(:bolts, 1)], [(:nuts, 2)]), roomy)
+  forged = Sketch { ..other, volume: 2, counters: rows + other.counters[roomy.rows..] }
+  expect forged.differing_keys(Sketch(roomy)) is none
+}
+
+test "a forged key that's in only some of its cells doesn't keep the listing going" {
+  // Taking it out of those leaves its opposite in the others, and taking that out puts it back.
+  sketch = sketch_of([(:bolts, 100_000_000_000)], roomy).scaled(each(1, 100_000_000_000))
+  part_size = (sketch.counters.size - roomy.rows) / 5
+  var counters = copy sketch.counters
+  for at in roomy.rows + each(1..5) * part_size..counters.size { counters[at] = 0 }
+  expect Sketch { ..sketch, counters }.differing_keys(Sketch(roomy)) is none
+}
+
+test "the most extreme counters give no list" (seed: u64) {
+  limit = max_volume * weights.max_weight
+  values: List<i128> = [0, 1, -1, 12, max_volume, -max_volume, limit, -limit]
+  var rng = random.new(seed)
+  counters = List.filled_by(roomy.counter_count(), _ => values[rng.below(values.size)])
+  forged = Sketch { settings: roomy, volume: max_volume, counters }
+  expect forged.differing_keys(forged.scaled(each(0, -1))) is none
+}
