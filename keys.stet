@@ -34,3 +34,39 @@ fn accounts_for_rows(keys: [KeyGap<List<u8>>], gaps: [i128], seed: u64) -> Bool 
 
   true
 }
+
+// A group that differs, with its keys, or none if they can't be listed.
+pub data GroupKeys { group: Text, keys: List<KeyGap<Text>>? }
+
+// Lists the keys that differ in each group that has any, in order of the groups' names. Each group
+// has the full room, so one that can't be listed doesn't hide the others.
+pub fn GroupedSketch.differing_keys(self, other: GroupedSketch) -> List<GroupKeys> fails Mismatch {
+  check_match(@settings, other.settings)
+
+  empty = Sketch(@settings)
+  var groups = List<GroupKeys>()
+  for group in Set.of(@groups.keys() + other.groups.keys()) {
+    ours = @groups.get(group) else empty
+    theirs = other.groups.get(group) else empty
+    if ours.counters == theirs.counters { continue }
+
+    keys = if ours.differing_keys(theirs) is some(found) { as_keys_of(group, found) } else { none }
+    groups.push(GroupKeys { group, keys })
+  }
+
+  groups.sort_with((a, b) => a.group < b.group)
+  groups
+}
+
+// A forged group can hold keys that aren't text, or are another group's. Adding those wouldn't put
+// it right, so this returns none.
+fn as_keys_of(group: Str, found: [KeyGap<List<u8>>]) -> List<KeyGap<Text>>? {
+  var keys = List<KeyGap<Text>>()
+  for gap in found {
+    key = try gap.key.utf8()
+    if group_of(key) != group { return none }
+    keys.push(KeyGap<Text> { key, amount: gap.amount })
+  }
+
+  keys
+}

@@ -209,3 +209,99 @@ test "the most extreme counters give no list" (seed: u64) {
   forged = Sketch { settings: roomy, volume: max_volume, counters }
   expect forged.differing_keys(forged.scaled(each(0, -1))) is none
 }
+
+fn grouped_holding(updates: [(Str, Int)], settings: Settings = ten) -> GroupedSketch {
+  var sketch = GroupedSketch(settings)
+  for (key, change) in updates { sketch.add(key, change) }
+  sketch
+}
+
+fn named(group: Str, keys: [(Str, i128)]) -> GroupKeys {
+  GroupKeys { group, keys: keys.map(((key, amount)) => KeyGap<Text> { key, amount }) }
+}
+
+test "one badly drifted group doesn't hide the others" {
+  var ours = grouped_holding([("tools/saw", 5), ("paint/red", 9), ("loose", 2)])
+  for number in 0..10_000 { ours.add("bulk/{number}", 1) }
+  theirs = grouped_holding([("tools/saw", 8), ("paint/red", 9)])
+
+  bulk = GroupKeys { group: "bulk", keys: none }
+  expect ours.differing_keys(theirs)
+    == [named("", [("loose", 2)]), bulk, named("tools", [("tools/saw", -3)])]
+  expect theirs.differing_keys(ours)
+    == [named("", [("loose", -2)]), bulk, named("tools", [("tools/saw", 3)])]
+  expect ours.whole().differing_keys(theirs.whole()) is none
+}
+
+test "each group has the full room" {
+  var sketch = GroupedSketch(ten)
+  for number in 0..300 { sketch.add("{number % 30}/{number}", 1) }
+  groups = sketch.differing_keys(GroupedSketch(ten))
+  expect groups.size == 30 and groups.all(group => group.keys?.size == 10)
+}
+
+test "a group's name counts toward its keys' length" {
+  settings = Settings { ..ten, longest_key: 9 }
+  sketch = grouped_holding([("tools/saw", 1), ("paints/red", 1)], settings)
+  expect sketch.differing_keys(GroupedSketch(settings))
+    == [GroupKeys { group: "paints", keys: none }, named("tools", [("tools/saw", 1)])]
+}
+
+test "with no room, the groups that differ are still given" {
+  ours = grouped_holding([("tools/saw", 1), ("paint/red", 4), ("paint/red", -4)], small)
+  expect ours.differing_keys(ours) == []
+  expect ours.differing_keys(GroupedSketch(small)) == [GroupKeys { group: "tools", keys: none }]
+}
+
+test "grouped sketches with different rooms are a mismatch, even with no updates" {
+  theirs = each(Settings {}, Settings { room: 20 }, Settings { ..ten, longest_key: 8 })
+  expect GroupedSketch(ten).differing_keys(GroupedSketch(theirs)) fails Mismatch {
+    ours: ten,
+    theirs,
+  }
+}
+
+table Shelf | prefix: Str | group: Str {
+  tools     | "tools/"    | "tools"
+  nested    | "tools/a/"  | "tools"
+  green     | "grün/"     | "grün"
+  loose     | ""          | ""
+  rooted    | "/"         | ""
+}
+
+test "each group's list is the true one, however the tallies were put together" (
+  ours: List<(Shelf, Key, i32)>,
+  theirs: List<(Shelf, Key, i32)>,
+) {
+  settings = Settings { ..small, room: 100, longest_key: 16 }
+  var first = GroupedSketch(settings), second = GroupedSketch(settings)
+  var updates = Map<Text, List<(List<u8>, Int)>>()
+  for (shelf, key, change) in ours {
+    first.add(shelf.prefix + key.name, change)
+    updates.get_or_insert(shelf.group, [])
+      .push((concat([shelf.prefix, key.name]), -3 * Int(change)))
+  }
+
+  for (shelf, key, change) in theirs {
+    var one = GroupedSketch(settings)
+    one.add(shelf.prefix + key.name, change)
+    second.merge(one)
+    updates.get_or_insert(shelf.group, []).push((concat([shelf.prefix, key.name]), -Int(change)))
+  }
+
+  var expected = List<GroupKeys>()
+  for group in updates.keys().sorted() {
+    keys = true_list(updates[group], [])
+      .map(entry => KeyGap<Text> { key: entry.key.utf8_lossy(), amount: entry.amount })
+    if not keys.is_empty() { expected.push(GroupKeys { group, keys }) }
+  }
+
+  expect first.scaled(-3).sent_as(:bytes).differing_keys(second.sent_as(:json)) == expected
+}
+
+test "a forged group that holds another's key, or one that isn't text, can't be listed" {
+  key = each(concat(["paint/red"]), concat(["tools"]), concat(["tools/"]) + [255])
+  groups = Map<Text, Sketch>.of_pairs([("tools", streamed([(key, 1)], ten))])
+  expect GroupedSketch { settings: ten, groups }.differing_keys(GroupedSketch(ten))
+    == [GroupKeys { group: "tools", keys: none }]
+}
