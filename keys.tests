@@ -155,6 +155,20 @@ test "adding a list's amounts to the second sketch puts it right" (
   expect first.distance(second).high == 0 and first.differing_keys(second) == []
 }
 
+// slow/seeds.stet tries more rooms and many more seeds.
+test "as many keys as there's room for are listed for 999 seeds in 1,000" {
+  room = each(1, 2, 10, 29, 100)
+  updates = List.filled_by(room, number => (copy "k{number}".bytes, 1))
+  expected = true_list(updates, [])
+  var lists = 0
+  for seed in 0..1000 {
+    settings = Settings { ..small, seed: u64(seed), room, longest_key: 6 }
+    lists += Int(streamed(updates, settings).differing_keys(Sketch(settings)) == expected)
+  }
+
+  expect lists >= 999
+}
+
 test "around the point where the table fills up, a list is whole or missing" {
   var lists = 0
   for count in 40..90 {

@@ -37,3 +37,15 @@ test "a sketch from the first version has no room, so it can only list no keys" 
   expect sketch.differing_keys(sketch) == []
   expect sketch.differing_keys(Sketch(sketch.settings)) is none
 }
+
+// This one was written by the first version that had room.
+const room_bytes: [u8] = embed "golden/room.bin"
+
+test "a sketch with room is made, written and read as it was when room was added" {
+  settings = Settings { ..golden_settings, room: 3, longest_key: 11 }
+  var sketch = GroupedSketch(settings)
+  for (key, change) in golden_updates { sketch.add(key, change) }
+
+  expect bytes.encode(sketch) == room_bytes
+  expect bytes.try_decode<GroupedSketch>(room_bytes) == sketch
+}
