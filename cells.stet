@@ -26,6 +26,11 @@ const check_word = 1
 const size_word = 2
 const first_key_word = 3
 
+// The most that the sizes of a list's amounts may add up to, which is more than two sketches hold.
+pub const max_total: i128 = 1 << 75
+
+pub type Amount = i128 where -max_total <= it <= max_total
+
 // Five parts need over 1.43 cells for each key, and this gives 1.67.
 fn Table.cells_per_part(self) -> Size {
   if @room == 0 { 0 } else { @room / 3 + spare_cells }
@@ -34,13 +39,18 @@ fn Table.cells_per_part(self) -> Size {
 fn word_count(key_size: Size) -> Size { first_key_word + key_size.ceil_div(bytes_per_word) }
 
 // Returns how many counters the table takes.
-pub fn Table.size(self) -> i128 { parts * i128(@cells_per_part()) * word_count(@longest_key) }
+pub fn Table.size(self) -> i128 {
+  claim 0 <= result <= 1 << 115
+
+  parts * i128(@cells_per_part()) * word_count(@longest_key)
+}
 
 // This has another key than a fingerprint does, so keys that the rows confuse are told apart here.
 fn Table.hash(self, key: [u8]) -> u64 { siphash.siphash13([1; 16], @seed, key) }
 
 fn Table.cell_of(self, hash: u64, part: Int) -> Int {
-  require @room > 0, 0 <= part < parts
+  proved require @room > 0, 0 <= part < parts
+  claim 0 <= result < parts * @cells_per_part() and result / @cells_per_part() == part
 
   random = splitmix.mix(hash +% u64(part) *% splitmix.increment)
   part * @cells_per_part() + Int(random % u64(@cells_per_part()))
@@ -50,6 +60,8 @@ fn Table.cell_of(self, hash: u64, part: Int) -> Int {
 fn Table.kept_part(self, key: [u8]) -> [u8] { key.first_items(@longest_key) }
 
 fn word(kept: [u8], hash: u64, index: Size) -> Weight {
+  claim if index >= word_count(kept.size) { result == 0 }
+
   if index == amount_word { return 1 }
   if index == check_word { return Int(hash >> 16) }
   if index == size_word { return kept.size }
@@ -57,41 +69,99 @@ fn word(kept: [u8], hash: u64, index: Size) -> Weight {
   // The last word is padded with zeros.
   start = (index - first_key_word) * bytes_per_word
   var value = 0
-  for at in reverse start..start + bytes_per_word { value = value * 256 + (kept.get(at) else 0) }
+  for at in 0..bytes_per_word { value += Int(kept.get(start + at) else 0) << (8 * at) }
   value
 }
 
 // What one of a key adds to the counter at `position`.
 pub fn Table.weight(self, key: [u8], position: Size) -> Weight {
-  require position < @size()
-
   width = word_count(@longest_key)
   cell = position / width
+  if cell >= parts * @cells_per_part() { return 0 }
   if cell != @cell_of(@hash(key), cell / @cells_per_part()) { return 0 }
   word(@kept_part(key), @hash(key), position % width)
 }
 
+pub spec fn are_within(counters: [i128], limit: Int) -> Bool {
+  every counter in counters { -limit <= counter <= limit }
+}
+
 // Adds `change` of a key to its cells.
-pub fn Table.add(self, edit counters: [i128], key: [u8], change: i128) {
+pub fn Table.add(self, edit counters: [i128], key: [u8], change: Amount) {
+  proved require counters.size == @size(), are_within(counters, 1 << 126)
+  claim every position, counter in counters {
+    counter == (old counters)[position] + change * @weight(key, position)
+  }
+
   if @room == 0 { return }
 
   hash = @hash(key)
   kept = @kept_part(key)
+  width = word_count(@longest_key)
   for part in 0..parts {
-    start = @cell_of(hash, part) * word_count(@longest_key)
-    for index in 0..word_count(kept.size) {
-      counters[start + index] += change * word(kept, hash, index)
+    invariant every position, counter in counters {
+      is_done = position / width / @cells_per_part() < part
+      counter
+        == (old counters)[position] + if is_done { change * @weight(key, position) } else { 0 }
     }
+
+    cell = @cell_of(hash, part)
+    start = cell * width
+    proof cell_is_a_run(cell, width, parts * @cells_per_part())
+    spec before = counters
+    add_words(edit counters[start..start + width], kept, hash, change)
+    prove every position, counter in counters {
+      counter
+        == before[position]
+          + if position / width == cell { change * word(kept, hash, position % width) } else { 0 }
+    }
+  }
+
+  proof cell_is_a_run(0, width, parts * @cells_per_part())
+}
+
+proof fn cell_is_a_run(cell: Int, width: Int, cell_count: Int) {
+  require 0 <= cell < cell_count, width > 0
+  claim 0 <= cell * width and cell * width + width <= cell_count * width
+  claim every position in 0..cell_count * width {
+    0 <= position / width < cell_count
+      and (position / width == cell) == (cell * width <= position < cell * width + width)
+      and if position / width == cell { position % width == position - cell * width }
   }
 }
 
-// The most that the sizes of a list's amounts may add up to, which is more than two sketches hold.
-const max_total: i128 = 1 << 75
+proof fn stays_within(
+  table: Table,
+  before: [i128],
+  after: [i128],
+  key: [u8],
+  change: Int,
+  limit: Int,
+) {
+  require are_within(before, limit),
+    after.size == before.size <= Size.max_items(),
+    key.size <= Size.max_items()
+  require every position, counter in after {
+    counter == before[position] + change * table.weight(key, position)
+  }
 
-pub type Amount = i128 where -max_total <= it <= max_total
+  claim are_within(after, limit + change.abs() * weights.max_weight)
+}
+
+fn add_words(edit cell: [i128], kept: [u8], hash: u64, change: Amount) {
+  proved require word_count(kept.size) <= cell.size, are_within(cell, 1 << 126)
+  claim every index, counter in cell {
+    counter == (old cell)[index] + change * word(kept, hash, index)
+  }
+
+  for index in 0..word_count(kept.size) { cell[index] += change * word(kept, hash, index) }
+}
 
 // Returns the key that a cell holds `amount` of, if it holds no other.
 fn Table.lone_key(self, cell: [i128], amount: Amount) -> List<u8>? {
+  proved require cell.size == word_count(@longest_key), are_within(cell, 1 << 126)
+  claim if result is some(key) { amount != 0 and key.size <= @longest_key }
+
   if amount == 0 { return none }
   size = try Size.of(cell[size_word] / amount)
   if size > @longest_key { return none }
@@ -107,27 +177,69 @@ fn Table.lone_key(self, cell: [i128], amount: Amount) -> List<u8>? {
   key
 }
 
+pub data Entry { key: List<u8>, amount: Amount }
+
 // Returns every key in a table with its amount, or none if they can't all be told apart. Taking out
 // a key that's alone in one cell may leave others alone in the rest of its cells, and so on.
-pub fn Table.peel(self, take counters: List<i128>) -> Map<List<u8>, Amount>? {
+pub fn Table.peel(self, take counters: List<i128>) -> List<Entry>? {
+  proved require counters.size == @size(), are_within(counters, 1 << 125)
+  claim terminates
+  claim if result is some(found) {
+    found.all_distinct(entry => entry.key)
+      and found.all(entry => entry.amount != 0 and entry.key.size <= @longest_key)
+      and found.sum(entry => entry.amount.abs()) <= max_total
+  }
+
+  claim if result is some(found) {
+    every position, counter in old counters {
+      counter == found.sum(entry => entry.amount * @weight(entry.key, position))
+    }
+  }
+
   cell_count = parts * @cells_per_part()
   width = word_count(@longest_key)
-  var found = Map<List<u8>, Amount>(), total: i128 = 0
+  var found = List<Entry>(), seen = Set<List<u8>>(), total: i128 = 0
   var pending = List.filled_by(cell_count, cell => cell)
   while pending.pop() is some(cell) {
+    decreases (cell_count - found.size, pending.size)
+    invariant found.size <= cell_count and counters.size == @size()
+    invariant every other in pending { 0 <= other < cell_count }
+    invariant 0 <= total <= max_total and total == found.sum(entry => entry.amount.abs())
+    invariant are_within(counters, (1 << 125) + total * weights.max_weight)
+    invariant every entry in found {
+      seen.has(entry.key) and entry.amount != 0 and entry.key.size <= @longest_key
+    }
+
+    invariant found.all_distinct(entry => entry.key)
+    invariant every position, counter in old counters {
+      counter
+        == counters[position] + found.sum(entry => entry.amount * @weight(entry.key, position))
+    }
+
     start = cell * width
+    proof cell_is_a_run(cell, width, cell_count)
     amount = Amount.of(counters[start + amount_word]) else continue
     key = @lone_key(counters[start..start + width], amount) else continue
 
     // A real key comes out once, and leaves a cell empty for good. A forged table could keep
     // giving keys, with larger and larger amounts.
-    total += amount.abs()
-    if found.has(key) or found.size >= cell_count or total > max_total { return none }
+    if seen.has(key) or found.size >= cell_count or total + amount.abs() > max_total { return none }
 
+    spec before = counters
     @add(edit counters, key, -amount)
+    proof stays_within(
+      self,
+      before,
+      counters,
+      key,
+      -amount,
+      (1 << 125) + total * weights.max_weight,
+    )
     hash = @hash(key)
     for part in 0..parts { pending.push(@cell_of(hash, part)) }
-    found[key] = amount
+    total += amount.abs()
+    seen.add(key)
+    found.push(Entry { key, amount })
   }
 
   if counters.all(counter => counter == 0) { found } else { none }
