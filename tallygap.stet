@@ -14,5 +14,6 @@ part central
 part messages
 part proved
 part proofs/centrality
+part proofs/listing
 part proofs/symmetry
 part proofs/tallies
