@@ -120,34 +120,6 @@ pub fn Table.add(self, edit counters: [i128], key: [u8], change: Amount) {
   proof cell_is_a_run(0, width, parts * @cells_per_part())
 }
 
-proof fn cell_is_a_run(cell: Int, width: Int, cell_count: Int) {
-  require 0 <= cell < cell_count, width > 0
-  claim 0 <= cell * width and cell * width + width <= cell_count * width
-  claim every position in 0..cell_count * width {
-    0 <= position / width < cell_count
-      and (position / width == cell) == (cell * width <= position < cell * width + width)
-      and if position / width == cell { position % width == position - cell * width }
-  }
-}
-
-proof fn stays_within(
-  table: Table,
-  before: [i128],
-  after: [i128],
-  key: [u8],
-  change: Int,
-  limit: Int,
-) {
-  require are_within(before, limit),
-    after.size == before.size <= Size.max_items(),
-    key.size <= Size.max_items()
-  require every position, counter in after {
-    counter == before[position] + change * table.weight(key, position)
-  }
-
-  claim are_within(after, limit + change.abs() * weights.max_weight)
-}
-
 fn add_words(edit cell: [i128], kept: [u8], hash: u64, change: Amount) {
   proved require word_count(kept.size) <= cell.size, are_within(cell, 1 << 126)
   claim every index, counter in cell {
@@ -243,4 +215,32 @@ pub fn Table.peel(self, take counters: List<i128>) -> List<Entry>? {
   }
 
   if counters.all(counter => counter == 0) { found } else { none }
+}
+
+proof fn cell_is_a_run(cell: Int, width: Int, cell_count: Int) {
+  require 0 <= cell < cell_count, width > 0
+  claim 0 <= cell * width and cell * width + width <= cell_count * width
+  claim every position in 0..cell_count * width {
+    0 <= position / width < cell_count
+      and (position / width == cell) == (cell * width <= position < cell * width + width)
+      and if position / width == cell { position % width == position - cell * width }
+  }
+}
+
+proof fn stays_within(
+  table: Table,
+  before: [i128],
+  after: [i128],
+  key: [u8],
+  change: Int,
+  limit: Int,
+) {
+  require are_within(before, limit),
+    after.size == before.size <= Size.max_items(),
+    key.size <= Size.max_items()
+  require every position, counter in after {
+    counter == before[position] + change * table.weight(key, position)
+  }
+
+  claim are_within(after, limit + change.abs() * weights.max_weight)
 }

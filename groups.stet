@@ -151,7 +151,18 @@ pub fn GroupedSketch.scaled(self, factor: Int) -> GroupedSketch fails TooLarge {
   }
 
   var groups = Map<Text, Sketch>()
-  for group, sketch in @groups { groups[group] = sketch.scaled(factor) }
+  for group, sketch in @groups {
+    // Without this, the claim above is only proved by a long search.
+    invariant every name: Text {
+      every row in 0..@settings.counter_count() {
+        counter_in(groups, name, row)
+          == if _rest.has(name) { 0 } else { counter_in(@groups, name, row) * factor }
+      }
+    }
+
+    groups[group] = sketch.scaled(factor)
+  }
+
   GroupedSketch { settings: @settings, groups }
 }
 

@@ -83,8 +83,6 @@ fn accounts_for_rows(found: [cells.Entry], gaps: [i128], seed: u64) -> Bool {
       invariant magnitude(sum) <= found[..at].sum(each => each.amount.abs()) * weights.max_weight
 
       prove found[..at + 1].sum(each => each.amount.abs()) <= cells.max_total
-      prove found[..at + 1].sum(each => each.amount.abs())
-        == found[..at].sum(each => each.amount.abs()) + magnitude(entry.amount)
       proof product_is_bounded(entry.amount, weights.weight(prints[at], row))
       sum += entry.amount * weights.weight(prints[at], row)
     }
@@ -125,7 +123,6 @@ pub fn GroupedSketch.differing_keys(self, other: GroupedSketch) -> List<GroupKey
   var groups = List<GroupKeys>()
   names = Set.of(@groups.keys() + other.groups.keys())
   for group in names {
-    invariant every entry in groups { not _rest.has(entry.group) }
     invariant groups.all_distinct(entry => entry.group)
     invariant every name: Text {
       groups.any(entry => entry.group == name)
@@ -184,9 +181,7 @@ fn as_keys_of(group: Str, found: [KeyGap<List<u8>>]) -> List<KeyGap<Text>>? {
   }
 
   var keys = List<KeyGap<Text>>()
-  for at, gap in found {
-    invariant in_bytes(keys) == found[..at] and keys.all(each => group_of(each.key) == group)
-
+  for gap in found {
     key = try gap.key.utf8()
     if group_of(key) != group { return none }
     keys.push(KeyGap<Text> { key, amount: gap.amount })

@@ -176,8 +176,6 @@ pub proof fn a_list_puts_the_second_right(
       )
       prove weighed(keys, a.settings, at) == projection(keys_as_updates(keys), a.settings, at)
     }
-
-    prove a.counters == mended.counters
   }
 }
 
@@ -204,7 +202,6 @@ pub proof fn a_list_depends_only_on_the_tallies(
       and theirs_again.replay(settings) returns d {
     equal_tallies_have_equal_counters(a, c, ours.updates(), ours_again.updates())
     equal_tallies_have_equal_counters(b, d, theirs.updates(), theirs_again.updates())
-    a_list_depends_only_on_the_counters(a, b, c, d)
   }
 }
 
@@ -335,7 +332,6 @@ fn Sketch.after(self, changes: [(List<u8>, Int)]) -> Sketch fails TooLarge {
 
   var sketch = copy self
   for done, (key, change) in changes {
-    invariant sketch.settings == @settings
     invariant sketch.volume == @volume + volume_of(changes_as_updates(changes[..done]))
     invariant every at, counter in sketch.counters {
       counter == @counters[at] + projection(changes_as_updates(changes[..done]), @settings, at)

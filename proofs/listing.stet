@@ -12,18 +12,8 @@ proof fn equal_tallies_have_equal_counters(a: Sketch, b: Sketch, ours: [Update],
   }
 }
 
-proof fn a_list_depends_only_on_the_counters(a: Sketch, b: Sketch, c: Sketch, d: Sketch) {
-  require a.settings == b.settings, a.settings == c.settings, a.settings == d.settings
-  require a.counters == c.counters, b.counters == d.counters
-  claim a.differing_keys(b) == c.differing_keys(d)
-}
-
 proof fn room_changes_no_row(a: Sketch, b: Sketch, updates: [Update]) {
   require a.settings.rows == b.settings.rows, a.settings.seed == b.settings.seed
   require is_sketch_of(a, updates), is_sketch_of(b, updates)
   claim a.rows() == b.rows()
-
-  prove every row in 0..a.settings.rows {
-    projection(updates, a.settings, row) == projection(updates, b.settings, row)
-  }
 }
