@@ -21,15 +21,13 @@ There are none.
 - There's no defense against people who choose keys. With the default seed, a million of "kflabnndjmjkfelo" and a million of "aeianlclngobkcka" are at a distance of exactly 0.
 - A message has no checksum, so noticing damage is left to whatever carries it.
 - A message that leaves out the rows or the seed is read as having the default.
+- A message has only the first version's fields, since earlier releases refuse bytes with any other. Its room and longest key are the last two numbers in each sketch's `counters`, and are left out if they're both the defaults.
 - Estimates and ranges are whole numbers, rounded to the nearest. With an even number of rows, the median is the higher of the middle two.
 - Equal tallies are undecided against a tolerance of 0, since their range includes it. To test for equality, see whether the estimate is 0.
 - The limit of 10^22 is on the updates, so those that cancel each other still count toward it. A grouped sketch has that limit for each group, and for the whole when `whole` is called.
 - A tally is rescaled by a whole number. For a fraction, both sides are multiplied.
 - A key's group is the part of it before its first slash, and a key with no slash is in the group "". There's no limit on the number of groups. A split lists those with the same estimate by name.
 - There's no limit on rows, except that a received grouped sketch with no groups may have at most 2^20. So the first version's message for an empty one with more rows is refused.
-- A grouped sketch with more than 2^20 rows starts with an empty group "", so that it can be sent before it has any updates.
+- A grouped sketch with more than 2^20 rows, with room, or with a longest key other than 64 starts with an empty group "", so that it can be sent before it has any updates.
 - The most central sketch is the one with the least total distance to the others, once each estimate is lowered to the shortest way round through other sketches. So a tally that more than half of them share is always chosen. A tie goes to the first, and no sketches give none.
-- A list has each differing key once, with the first's quantity less the second's. The largest amount comes first, ignoring its sign, and ties go by the keys' bytes. If more keys differ than the room, it's the whole list or "can't list".
-- A key that's too long is accepted, and counts in every distance. The answer is "can't list" while it differs.
-- Each group has the full room, and its own list or "can't list". Groups that differ are given in order of name. Their keys are given whole, and the group's name counts toward their length.
-- A confidence that isn't strictly between 0 and 1, fewer than 64 rows, or a negative room or longest key is the caller's mistake, and panics.
+- A confidence that isn't strictly between 0 and 1, fewer than 64 rows, a negative room or longest key, or settings that need over 2^56 counters is the caller's mistake, and panics.

@@ -1,5 +1,5 @@
 # tallygap
-A Stet package that tells how far apart two huge keyed tallies are, without their being exchanged. Each side streams its increases and decreases into a sketch of about 8 KB. Two sketches give an estimate of the *gap*, which is the sum over all keys of the absolute difference between their quantities.
+A Stet package that tells how far apart two huge keyed tallies are, without their being exchanged. Each side streams its increases and decreases into a sketch of about 8 KB. Two sketches give an estimate of the *gap*, which is the sum over all keys of the absolute difference between their quantities. Larger sketches can also name the keys that differ, if those are few.
 
 Add it to a project with `stet add PATH_TO_THIS_FOLDER local/tallygap`.
 
@@ -29,14 +29,15 @@ demo/main.stet shows groups, rescaling and the most central sketch too. Build it
 
 | Call | What it does |
 |-|-|
-| `Sketch(Settings { rows, seed })` | Starts an empty tally. The defaults are 1,024 rows and seed 0, and the fewest rows is 64. |
+| `Sketch(Settings { rows, seed, room, longest_key })` | Starts an empty tally. The defaults are 1,024 rows, seed 0, no room and a longest key of 64 bytes. The fewest rows is 64. |
 | `a.add(key, change)` | Increases or decreases a key's quantity. A key is any text or bytes. |
 | `a.distance(b, confidence)` | Returns the gap's `estimate`, and a range from `low` to `high`. The confidence is between 0 and 1, and is 0.99 by default. |
 | `a.compare(b, tolerance, confidence)` | Answers `:above` or `:below` if the whole range is, and otherwise `:undecided`. For a distance that you already have, call `distance.against(tolerance)`. |
+| `a.differing_keys(b)` | Lists each `key` that differs with its exact `amount`, or returns none if it can't list them all. See "Naming the keys that differ". |
 | `a.merge(b)` | Adds one tally to another, so that shards or cores can each keep a sketch. |
 | `a.scaled(factor)` | Multiplies every quantity by a whole number. For 1.5 times `a` against `b`, compare `a.scaled(3)` with `b.scaled(2)`, which gives twice that gap. |
 | `most_central(sketches)` | Returns the position of the one with the least total distance to the others, by its estimates. Its time grows with the cube of their number. |
-| `GroupedSketch(settings)` | Keeps a sketch for each group, where "tools/saw" is in the group "tools". Its keys are text. It has `add`, `merge` and `scaled`, and `whole()` gives the plain sketch of all its keys. Each group costs as much as a whole sketch, which is 16 KB of memory by default, so keep them few. |
+| `GroupedSketch(settings)` | Keeps a sketch for each group, where "tools/saw" is in the group "tools". Its keys are text. It has `add`, `merge`, `scaled` and `differing_keys`, and `whole()` gives the plain sketch of all its keys. Each group costs as much as a whole sketch, which is 16 KB of memory by default, so keep them few. |
 | `a.split(b, confidence)` | Lists the groups that differ, each with its distance, largest first. Each is estimated by itself, so they only roughly add up to the whole estimate, and the confidence is that of each range alone. |
 
 Sketches with different settings fail with `Mismatch`. A sketch fails with `TooLarge` if the sizes of its updates would add up to more than 10^22.
@@ -54,13 +55,68 @@ The times are for one core of a server, and the sizes for three million keys. Th
 
 Someone who knows the seed can find, in seconds, two keys that a sketch can't tell apart, and then move any quantity between them at a distance of zero. So if others choose your keys, use a random seed, and keep it and the sketches from them.
 
+## Naming the keys that differ
+Give both sketches `room` for the number of keys that may differ.
+
+```stet
+import local/tallygap { Settings, Sketch }
+
+fn main() {
+  settings = Settings { room: 10 }
+  var here = Sketch(settings), there = Sketch(settings)
+  here.add("bolts", 700)
+  there.add("bolts", 100)
+  there.add("nuts", 400)
+
+  keys = here.differing_keys(there) else {
+    Console.print("can't list, so the tallies have to be exchanged")
+    return
+  }
+
+  for gap in keys {
+    Console.print("{gap.key.utf8_lossy()}: {gap.amount}")  // bolts: 600, and then nuts: -400
+    there.add(gap.key, Int.of(gap.amount) else panic("this has to be added in pieces"))
+  }
+
+  Console.print("{here.distance(there).estimate}")  // 0
+}
+```
+
+- An amount is the first's quantity less the second's. It's an i128, so one that's too large for an Int has to be added in pieces. The largest comes first, ignoring its sign, and ties go by the keys' bytes.
+- A list is never partial. Equal tallies give an empty one, even with no room.
+- If no more keys differ than the room, and none of those is longer than `longest_key` bytes, there's a list for at least 999 seeds in 1,000. A longer key is still accepted and counts in distances, but there's no list while it differs.
+- Grouped sketches give each `group` that differs, in order of name, with its own `keys` or none. Each group has the full room. Its keys are text, and are given whole, so the group's name counts toward their length.
+
+**A sketch with room reveals keys.** Anyone who has it can list a small tally in full, by comparing it with an empty sketch, since the message has the seed. With two sketches they can list what changed between them. Even part of a key that's too long is in there. So guard it as you would the tally.
+
+**Choose the room** for the most keys that you expect to differ at once, whatever the size of the tallies. It can't be raised later without streaming the tally again. Each differing key differs by at least 1, so their number is very likely no more than a distance's `high`, and often far less. Keep `longest_key` as low as your keys allow, since each 6 bytes of it add a counter to every cell.
+
+| Room | Bytes sent | Memory | Time for an update | Time to list that many keys |
+|-|-|-|-|-|
+| 0 | 8 KB | 16 KB | 2 µs | |
+| 10 | 25 KB | 38 KB | 2.5 µs | 0.1 ms |
+| 100 | 52 KB | 71 KB | 2.5 µs | 0.5 ms |
+| 1,000 | 293 KB | 407 KB | 2.5 µs | 5 ms |
+| 100,000 | 27 MB | 37 MB | 3 µs | 0.7 s |
+
+These are for 1,024 rows and three million keys of 64 bytes, with quantities of up to a million. Larger quantities take more bytes, but room for 100 never takes 90 KB. The time to list grows with the number of keys listed times the rows. A grouped sketch costs this much for each group, and one with room always has the group "".
+
+Releases from before there was room read a message if it has no room and a longest key of 64, and refuse any other.
+
 ## How it works
 Each of a sketch's rows is the sum of every key's quantity times a whole number that's drawn, by hashing, from a Cauchy distribution. The difference between two sketches' rows is then the gap times one Cauchy number, whose median size is 1. So the median difference estimates the gap, and the differences on either side of it bound the range. This is Indyk's sketch for the L1 distance.
+
+A sketch with room also has a table of cells, and adds each update, times its key's bytes, to five of them. Subtracting two tables cancels the keys that are equal. A cell that's left with one key gives it up by division, and taking that key out of its other cells frees more. This is an invertible Bloom lookup table.
 
 ## What's proved
 The laws that span several calls are in proved.stet, and the other claims are on the functions that they describe.
 
 - Equal tallies give an estimate and a range of exactly zero, however their sketches were made by `add`, `merge`, `scaled` and `whole`, and sent on the way. In the same way, `split` lists no group in which the tallies are equal.
+- Equal tallies, made in any of those ways, give an empty list of keys, and a group in which they're equal isn't given.
+- Adding a list's amounts to the second sketch, in any order and in any pieces that fit, leaves it at a distance of exactly zero from the first, with an empty list. That holds for forged sketches too. A group's list has only that group's keys, and its amounts make up all that the group's counters differ by.
+- A list has no key twice, none that's too long and no amount of zero, and is in the order given above. The groups that are given are just those whose counters differ, in order of name.
+- For plain sketches, the list, or the lack of one, depends only on the settings and the two tallies.
+- The room and the longest key change no distance between plain sketches, nor which updates fit.
 - Every sketch, plain or grouped, reads back unchanged from its own bytes or JSON.
 - `distance` and `split` are the same in both directions.
 - The estimate is the median of the rows' differences, or the higher of the middle two, rounded to a whole number. The range holds its own estimate, leaves out as many rows at one end as at the other, and starts at 1 or more if the sketches differ in any row.
@@ -68,19 +124,24 @@ The laws that span several calls are in proved.stet, and the other claims are on
 - `add`, `merge` and `scaled` are exact, on plain and on grouped sketches, and so is `whole`. They're refused only for other settings or past the limit of 10^22, and then change nothing. An update goes to its key's group and no other.
 - `split` lists just the groups whose rows differ, once each, largest first and then by name. Each has the distance that the rule above gives for its rows.
 - `most_central` returns the first sketch with the least total, once each estimate is lowered to the shortest way round through the others. If more than half of the sketches have the same rows, it's one of those.
-- `distance`, `compare`, `merge`, `split` and `most_central` refuse sketches with different settings.
-- No index is out of range, no sum overflows, and no call with a valid confidence and settings panics, whatever a received sketch holds.
+- `distance`, `compare`, `differing_keys`, `merge`, `split` and `most_central` refuse sketches with different settings.
+- No index is out of range, no sum overflows, and no call with a valid confidence and settings panics, whatever a received sketch holds. `differing_keys` always ends.
 
-The proofs take each key's weights as given, and how many rows a range leaves out. So they say nothing about how near an estimate is to the true gap. They also assume that memory doesn't run out.
+The proofs take each key's weights as given, and how many rows a range leaves out. So they say nothing about how near an estimate is to the true gap, or whether sketches that differ get a list. They also assume that memory doesn't run out.
 
 ## What's only tested
 - That the weights follow a Cauchy distribution, depend on all of a key and a seed, and never change.
 - How many rows a range leaves out for a confidence, and that it holds the true gap as often as it says.
+- That there's a list when the keys fit, and that it's the tallies' true difference. In slow/seeds.stet, which fills rooms of 1 to 10,001, the worst had no list for 13 seeds in 200,000.
+- That a key which is too long and differs leaves no list, and that swapping the sketches changes only the signs.
+- That room changes no split or most central choice, and that a group's list doesn't depend on how the tallies were put together.
+- That an update touches as many counters whatever the room, and the size of a message with room for 100.
 - That the most central sketch by its estimates is close to the most central tally.
 - That `add` and `merge` stay quick however many groups a sketch already has.
 - The default settings and confidence, and what a failure says.
-- That a sketch is written and read as it was in the first version (golden/).
+- That a sketch is written and read as it was in the first version, or with room as it was when that was added (golden/).
 
 ## What's checked as it runs
-- A received sketch is refused if its size, its counters or its groups' settings are outside their limits, or if a group's name is repeated or has a slash. A grouped sketch with no groups is refused if it asks for more than 2^20 rows, so a short message can't make `whole` or `split` use up the memory. There's no checksum, so damage within those limits isn't noticed.
-- A confidence that isn't between 0 and 1, or fewer than 64 rows, panics.
+- Each list is checked against every row and cell of both sketches before it's returned, and a group's keys are checked to be text and its own. If that fails, there's no list. The proof that a list accounts for the whole difference rests on this check.
+- A received sketch is refused if its size, its counters or its groups' settings are outside their limits, or if a group's name is repeated or has a slash. A grouped sketch with no groups is refused if it asks for more than 2^20 rows, and can't ask for room, so a short message can't make `whole` or `split` use up the memory. There's no checksum, so damage within those limits isn't noticed.
+- A confidence that isn't between 0 and 1, fewer than 64 rows, a negative room or longest key, or settings that need over 2^56 counters, panics.
