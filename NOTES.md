@@ -1,7 +1,8 @@
 # Notes
 
 ## Open questions
-There are none.
+1. The ticket for smaller copies names "less room" and "a shorter longest key" as ways down, but a copy that keeps some room can't always have them. A cell doesn't say where its keys would go in a table of another size, nor whether one of them is longer than the new limit. Such a copy would have no list against an equal tally that was started with its settings, which breaks rules 1, 5 and 10. So those settings are a mismatch, as rule 15 says. Is that enough? Allowing them all would take a new kind of table, which today's sketches couldn't be brought to.
+2. A tally that's small enough to be listed in full could be streamed again into any settings. A copy doesn't do that, since a daily check would then work until the tally outgrew its room. Should it?
 
 ## Rules that must always hold
 1. Equal tallies are at a distance of exactly zero, and give an empty list of differing keys, whatever order their updates came in.
@@ -16,6 +17,9 @@ There are none.
 10. If no more keys differ than the room, and none is too long, there's a list for at least 999 seeds in 1,000. The answer depends only on the settings and the two tallies.
 11. The room and the longest key change no distance, verdict, split or most central choice, nor which updates fit.
 12. Old messages open with no room and a longest key of 64, and the releases from before there was room can read a message that has those two defaults.
+13. Making a copy, or being refused one, never changes the original.
+14. A copy has the counters that a sketch started with its settings would have, and has used as much of its 10^22, in each group if it's grouped. So it gives the same distances, splits and lists. A copy with a sketch's own settings is equal to it.
+15. A copy needs the same seed and no more rows. With no room, it may have any longest key. With room, it needs the same longest key, no more room, and a `room / 3 + 16` (rounded down) that divides the original's. Any other settings are a mismatch, which gives the sketch's settings and then the wanted ones.
 
 ## Other rules
 - There's no defense against people who choose keys. With the default seed, a million of "kflabnndjmjkfelo" and a million of "aeianlclngobkcka" are at a distance of exactly 0.
@@ -29,5 +33,7 @@ There are none.
 - A key's group is the part of it before its first slash, and a key with no slash is in the group "". There's no limit on the number of groups. A split lists those with the same estimate by name.
 - There's no limit on rows, except that a received grouped sketch with no groups may have at most 2^20. So the first version's message for an empty one with more rows is refused.
 - A grouped sketch with more than 2^20 rows, with room, or with a longest key other than 64 starts with an empty group "", so that it can be sent before it has any updates.
+- A grouped copy has all of its original's groups, even an empty "" that its own settings wouldn't have started with.
+- A copy with less room adds cells together. If a forged or damaged sketch's cells add up to more than a real one's could, that copy is a mismatch too.
 - The most central sketch is the one with the least total distance to the others, once each estimate is lowered to the shortest way round through other sketches. So a tally that more than half of them share is always chosen. A tie goes to the first, and no sketches give none.
 - A confidence that isn't strictly between 0 and 1, fewer than 64 rows, a negative room or longest key, or settings that need over 2^56 counters is the caller's mistake, and panics.
