@@ -10,6 +10,7 @@ part sketch
 part distance
 part groups
 part keys
+part copies
 part central
 part messages
 part proved

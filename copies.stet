@@ -1,0 +1,19 @@
+// Smaller copies of a sketch. A copy has just the counters that a sketch started with its settings
+// would have, so it's refused wherever those can't be worked out without the tally.
+
+part of tallygap
+
+// A key's weight in a row doesn't depend on how many rows follow, so the last ones can be dropped.
+fn Settings.can_shrink_to(self, wanted: Settings) -> Bool {
+  wanted.seed == @seed and wanted.rows <= @rows and (wanted.room == 0 or wanted.table() == @table())
+}
+
+// Returns a sketch of the same tally with smaller settings, to send or to compare with one that has
+// them. It needs the same seed and no more rows, and either no room or the same table of keys.
+pub fn Sketch.shrunk(self, wanted: Settings) -> Sketch fails Mismatch {
+  if not @settings.can_shrink_to(wanted) { fail Mismatch { ours: @settings, theirs: wanted } }
+
+  var counters = copy @counters[..wanted.rows]
+  if wanted.room > 0 { counters.extend(@counters[@settings.rows..]) }
+  Sketch { settings: wanted, volume: @volume, counters }
+}

@@ -1,0 +1,111 @@
+import ./helpers { Key, roomy, sketch_of, small }
+
+const defaults = Settings {}
+const ten = Settings { room: 10 }
+const large = Settings { rows: 4096, room: 10 }
+
+const first_updates: List<(Key, Int)> = [(:bolts, 900), (:bolts, -200), (:washers, 50)]
+const second_updates: List<(Key, Int)> = [(:washers, 50), (:bolts, 100), (:nuts, 400)]
+
+const their_list: List<KeyGap<List<u8>>> = [
+  KeyGap { key: "bolts".bytes, amount: 600 },
+  KeyGap { key: "nuts".bytes, amount: -400 },
+]
+
+test "copies with fewer rows and no room are compared, and the originals stay as they were" {
+  first = sketch_of(first_updates, large)
+  second = sketch_of(second_updates, large)
+  expect first.shrunk(defaults).distance(second.shrunk(defaults))
+    == Distance { estimate: 949, low: 844, high: 1116 }
+
+  tiny = Settings { rows: 65 }
+  expect first.shrunk(tiny).distance(second.shrunk(tiny))
+    == Distance { estimate: 1098, low: 528, high: 1792 }
+  expect first.distance(second) == Distance { estimate: 999, low: 942, high: 1066 }
+}
+
+test "copies that keep their room list keys, and take updates that the originals don't" {
+  first = sketch_of(first_updates, large)
+  second = sketch_of(second_updates, large)
+  wanted = Settings { ..ten, rows: 256 }
+  ours = first.shrunk(wanted)
+  var theirs = second.shrunk(wanted)
+  expect ours.distance(theirs) == Distance { estimate: 910, low: 720, high: 1346 }
+  expect ours.differing_keys(theirs) == their_list
+
+  theirs.add("bolts", 600)
+  theirs.add("nuts", -400)
+  expect ours.distance(theirs).high == 0 and ours.differing_keys(theirs) == []
+  expect first.differing_keys(second) == their_list
+}
+
+test "a site that has moved to larger settings sends a copy to one that hasn't" {
+  set_time_limit(120s)
+  var first = Sketch(Settings { rows: 4096, room: 1000, longest_key: 20 }), second = Sketch()
+  for number in 0..100_000 {
+    first.add("k{number}", 50)
+    second.add("k{number}", 50)
+  }
+
+  second.add("k77", -4000)
+  expect first.distance(second) fails Mismatch { .. }
+
+  message = bytes.encode(first.shrunk(defaults))
+  expect message.size < 7000 and bytes.encode(first).size > 70_000
+
+  received = bytes.try_decode<Sketch>(message) else panic("it was just encoded")
+  expect received.distance(second) == Distance { estimate: 4034, low: 3502, high: 4534 }
+  expect received.compare(second, 3000) == :above and received.differing_keys(second) is none
+}
+
+test "another seed, more rows or more room is a mismatch that gives both settings" {
+  sketch = sketch_of([(:bolts, 7)], ten)
+  wanted = each(
+    Settings { ..ten, seed: 1 },
+    Settings { ..ten, rows: 2048 },
+    Settings { ..ten, room: 20 },
+    Settings { ..ten, room: 11 },
+    Settings { seed: 1 },
+    Settings { rows: 1025 },
+  )
+
+  expect sketch.shrunk(wanted) fails Mismatch { ours: ten, theirs: wanted }
+  expect sketch == sketch_of([(:bolts, 7)], ten)
+}
+
+test "a sketch with no room can't be given any" {
+  expect Sketch().shrunk(Settings { rows: 64, room: 1 }) fails Mismatch { .. }
+}
+
+test "a copy with a sketch's own settings is equal to it" {
+  sketch = sketch_of([(:bolts, 7)], each(ten, defaults, Settings { longest_key: 3 }))
+  same = sketch.shrunk(sketch.settings)
+  expect same == sketch and same.distance(sketch).high == 0 and same.differing_keys(sketch) == []
+}
+
+test "a copy has used as much of its limit as the original" {
+  var sketch = Sketch(ten)
+  sketch.add("gold", Int(10).pow(18))
+  var full = sketch.scaled(10_000).shrunk(small)
+  expect full.add("silver", 1) fails TooLarge {}
+}
+
+test "a copy is the sketch that its settings would have made" (
+  updates: List<(Key, Int)>,
+  seed: u64,
+) {
+  sketch = sketch_of(updates, Settings { ..roomy, rows: 70, seed })
+  (room, longest_key) = each<(Size, Size)>((3, 12), (0, 0), (0, 12), (0, 64), (0, 1000))
+  wanted = Settings { rows: each(64, 67, 70), seed, room, longest_key }
+  expect sketch.shrunk(wanted) == sketch_of(updates, wanted)
+}
+
+// A key that's longer than either limit is spelled differently in the two tables, so it wouldn't
+// cancel against the same key in a sketch that was started with the copy's settings.
+test "a copy with room can't have another longest key" {
+  wanted = Settings { ..roomy, longest_key: each(0, 6, 11, 13) }
+  expect sketch_of([(:washers, 1)], roomy).shrunk(wanted) fails Mismatch {
+    ours: roomy,
+    theirs: wanted,
+  }
+}
