@@ -17,3 +17,15 @@ pub fn Sketch.shrunk(self, wanted: Settings) -> Sketch fails Mismatch {
   if wanted.room > 0 { counters.extend(@counters[@settings.rows..]) }
   Sketch { settings: wanted, volume: @volume, counters }
 }
+
+// Returns a sketch of the same tally with smaller settings, by the same rules as for a plain one.
+pub fn GroupedSketch.shrunk(self, wanted: Settings) -> GroupedSketch fails Mismatch {
+  if not @settings.can_shrink_to(wanted) { fail Mismatch { ours: @settings, theirs: wanted } }
+
+  // The wanted settings may need a group to carry them in a message.
+  if @groups.is_empty() { return GroupedSketch(wanted) }
+
+  var groups = Map<Text, Sketch>()
+  for group, sketch in @groups { groups[group] = sketch.shrunk(wanted) }
+  GroupedSketch { settings: wanted, groups }
+}

@@ -109,3 +109,82 @@ test "a copy with room can't have another longest key" {
     theirs: wanted,
   }
 }
+
+fn grouped(updates: [(Str, Int)], settings: Settings = ten) -> GroupedSketch {
+  var sketch = GroupedSketch(settings)
+  for (key, change) in updates { sketch.add(key, change) }
+  sketch
+}
+
+test "grouped copies are split, and their wholes are the copies of the originals' wholes" {
+  first = grouped([("tools/saw", 500), ("paint/red", 9), ("loose", 20)])
+  second = grouped([("tools/saw", 800), ("paint/red", 9)])
+  wanted = Settings { rows: 256 }
+  ours = first.shrunk(wanted)
+  theirs = second.shrunk(wanted)
+  expect ours.split(theirs) == [
+    GroupGap { group: "tools", distance: Distance { estimate: 355, low: 288, high: 427 } },
+    GroupGap { group: "", distance: Distance { estimate: 20, low: 15, high: 28 } },
+  ]
+
+  whole = Distance { estimate: 371, low: 313, high: 468 }
+  expect ours.whole().distance(theirs.whole()) == whole
+  expect first.whole().shrunk(wanted).distance(second.whole().shrunk(wanted)) == whole
+}
+
+test "a copy of a grouped sketch with no updates can be sent, whether it had groups or not" {
+  wanted = each(defaults, Settings { longest_key: 8 })
+  sent = GroupedSketch(each(ten, defaults)).shrunk(wanted)
+  received = json.try_decode<GroupedSketch>(json.encode(sent)) else panic("it was just encoded")
+  expect received == sent and received.split(GroupedSketch(wanted)) == []
+  expect bytes.try_decode<GroupedSketch>(bytes.encode(sent)) == sent
+}
+
+test "a grouped sketch refuses the same settings, even if it has no groups" {
+  sketch = grouped(if each(false, true) { [("tools/saw", 1)] } else { [] }, defaults)
+  wanted = each(Settings { seed: 1 }, Settings { rows: 2048 }, ten)
+  expect sketch.shrunk(wanted) fails Mismatch { ours: defaults, theirs: wanted }
+}
+
+test "a grouped copy with its own settings is equal to it" {
+  sketch = grouped(if each(false, true) { [("tools/saw", 1)] } else { [] }, each(small, roomy))
+  expect sketch.shrunk(sketch.settings) == sketch
+
+  // This one has no group "", though a new sketch with its settings would.
+  other = grouped([("tools/saw", 1)], small).shrunk(Settings { ..small, longest_key: 8 })
+  expect other.shrunk(other.settings) == other
+}
+
+test "each group of a copy has used as much of its limit as the original's" {
+  large_gold = grouped([("metal/gold", Int(10).pow(18)), ("paint/red", 1)])
+  var full = large_gold.scaled(10_000).shrunk(small)
+  expect full.add("metal/silver", 1) fails TooLarge {}
+
+  full.add("paint/red", 1)
+  expect full.groups.get("paint")?.volume == 10_001
+}
+
+// The group of washers stands for "". Of the keys, "bolts/washers" is too long for `roomy`.
+fn in_groups(updates: [(Key, Key, Int)], settings: Settings) -> GroupedSketch {
+  var sketch = GroupedSketch(settings)
+  for (group, key, change) in updates {
+    sketch.add(if group == :washers { key.name } else { "{group.name}/{key.name}" }, change)
+  }
+
+  sketch
+}
+
+test "a grouped copy is used just as a sketch that was started with its settings" (
+  ours: List<(Key, Key, Int)>,
+  theirs: List<(Key, Key, Int)>,
+) {
+  wanted = each(small, roomy, Settings { ..small, longest_key: 100 })
+  var shrunk = in_groups(ours, Settings { ..roomy, rows: 70 }).shrunk(wanted)
+  started = in_groups(ours, wanted)
+  other = in_groups(theirs, wanted)
+  expect shrunk.split(other) == started.split(other)
+  expect shrunk.differing_keys(other) == started.differing_keys(other)
+
+  shrunk.merge(other)
+  expect shrunk.scaled(-3).whole() == in_groups(ours + theirs, wanted).scaled(-3).whole()
+}
