@@ -129,6 +129,39 @@ fn add_words(edit cell: [i128], kept: [u8], hash: u64, change: Amount) {
   for index in 0..word_count(kept.size) { cell[index] += change * word(kept, hash, index) }
 }
 
+// Whether this table's cells can be added together to make `smaller`'s. A key's place in a part is
+// a remainder, which only tells its place in a part whose size divides this one's. The longest key
+// has to stay, since a sum doesn't show which of its keys would have to be cut shorter.
+pub fn Table.folds_into(self, smaller: Table) -> Bool {
+  smaller.seed == @seed
+    and smaller.longest_key == @longest_key
+    and 0 < smaller.room <= @room
+    and @cells_per_part() % smaller.cells_per_part() == 0
+}
+
+// Returns the counters that `smaller` would have for the same tally. Each part is cut into layers
+// of the smaller part's size, and those are added up. Returns none if a sum goes past `limit`, as
+// only a forged or damaged table's can.
+pub fn Table.fold(self, counters: [i128], smaller: Table, limit: i128) -> List<i128>? {
+  proved require @folds_into(smaller), counters.size == @size()
+  proved require 0 <= limit <= 1 << 124, are_within(counters, limit)
+
+  layers = @cells_per_part() / smaller.cells_per_part()
+  layer_size = smaller.cells_per_part() * word_count(@longest_key)
+  var folded = List<i128>()
+  for position in 0..parts * layer_size {
+    var sum: i128 = 0
+    for layer in 0..layers {
+      sum += counters[(position / layer_size * layers + layer) * layer_size + position % layer_size]
+      if sum.abs() > limit { return none }
+    }
+
+    folded.push(sum)
+  }
+
+  folded
+}
+
 // Returns the key that a cell holds `amount` of, if it holds no other.
 fn Table.lone_key(self, cell: [i128], amount: Amount) -> List<u8>? {
   proved require cell.size == word_count(@longest_key), are_within(cell, 1 << 126)

@@ -110,6 +110,75 @@ test "a copy with room can't have another longest key" {
   }
 }
 
+// Tables with room for 240 have 96 cells in each part, and these rooms have 16, 24, 32, 48 or 96.
+const wide = Settings { rows: 70, room: 240, longest_key: 7 }
+const rooms_in_wide: List<Size> = [1, 2, 24, 25, 26, 48, 49, 50, 96, 97, 98, 240]
+
+test "a copy with less room is the sketch that its settings would have made" (
+  updates: List<(List<u8>, Int)>,
+  seed: u64,
+) {
+  wanted = Settings { ..wide, rows: 64, seed, room: each(2, 25, 96) }
+  var sketch = Sketch(Settings { ..wide, seed }), started = Sketch(wanted)
+  for (key, change) in updates {
+    sketch.add(key, change)
+    started.add(key, change)
+  }
+
+  expect sketch.shrunk(wanted) == started
+}
+
+// Far more keys than the room, of which half are too long to name.
+fn crowded(settings: Settings) -> Sketch {
+  var sketch = Sketch(settings)
+  for number in 0..2000 { sketch.add("key {number}", number - 700) }
+  sketch
+}
+
+test "every lesser room is either a mismatch, or lists against a sketch that was started with it" {
+  sketch = crowded(wide)
+  for room in 1..=wide.room {
+    wanted = Settings { ..wide, room }
+    if not rooms_in_wide.has(room) {
+      expect sketch.shrunk(wanted) fails Mismatch { ours: wide, theirs: wanted }
+      continue
+    }
+
+    var started = crowded(wanted)
+    expect sketch.shrunk(wanted).differing_keys(started) == []
+    started.add("bolts", -600)
+    expect sketch.shrunk(wanted).differing_keys(started) == [their_list[0]]
+  }
+}
+
+test "a forged sketch whose cells add up to too much has no copy with less room" {
+  empty = Sketch(Settings { ..small, room: each(48, 3024) })
+  counter = each(1, -1) * max_volume * weights.max_weight
+  forged = Sketch {
+    ..empty,
+    volume: max_volume,
+    counters: List.filled(empty.counters.size, counter),
+  }
+
+  expect bytes.try_decode<Sketch>(bytes.encode(forged)) == forged
+
+  wanted = Settings { ..small, room: 1 }
+  expect forged.shrunk(wanted) fails Mismatch { ours: forged.settings, theirs: wanted }
+  expect forged.shrunk(forged.settings) == forged and forged.shrunk(small).volume == max_volume
+}
+
+test "the fullest real sketch has a copy with less room" {
+  wanted = Settings { ..wide, room: 1 }
+  var sketch = Sketch(wide), started = Sketch(wanted)
+  for byte in 0..100 {
+    key = List.filled(7, u8(255 - byte))
+    sketch.add(key, Int(10).pow(16))
+    started.add(key, Int(10).pow(16))
+  }
+
+  expect sketch.scaled(10_000).shrunk(wanted) == started.scaled(10_000)
+}
+
 fn grouped(updates: [(Str, Int)], settings: Settings = ten) -> GroupedSketch {
   var sketch = GroupedSketch(settings)
   for (key, change) in updates { sketch.add(key, change) }
@@ -179,7 +248,7 @@ test "a grouped copy is used just as a sketch that was started with its settings
   theirs: List<(Key, Key, Int)>,
 ) {
   wanted = each(small, roomy, Settings { ..small, longest_key: 100 })
-  var shrunk = in_groups(ours, Settings { ..roomy, rows: 70 }).shrunk(wanted)
+  var shrunk = in_groups(ours, Settings { ..roomy, rows: 70, room: 54 }).shrunk(wanted)
   started = in_groups(ours, wanted)
   other = in_groups(theirs, wanted)
   expect shrunk.split(other) == started.split(other)
