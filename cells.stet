@@ -11,6 +11,8 @@ import siphash
 import splitmix
 import ./weights { Weight }
 
+part proofs/folding
+
 pub data Table { seed: u64, room: Size, longest_key: Size }
 
 // Two keys that share all of their cells can't be told apart. With this many parts, and the spare
@@ -145,14 +147,32 @@ pub fn Table.folds_into(self, smaller: Table) -> Bool {
 pub fn Table.fold(self, counters: [i128], smaller: Table, limit: i128) -> List<i128>? {
   proved require @folds_into(smaller), counters.size == @size()
   proved require 0 <= limit <= 1 << 124, are_within(counters, limit)
+  claim (result is not none) == @folds_within(counters, smaller, limit)
+  claim if result is some(folded) {
+    @is_folded(counters, smaller, folded) and are_within(folded, limit)
+  }
 
   layers = @cells_per_part() / smaller.cells_per_part()
   layer_size = smaller.cells_per_part() * word_count(@longest_key)
+  proof layers_fill_the_table(self, smaller)
   var folded = List<i128>()
   for position in 0..parts * layer_size {
+    invariant folded.size == position and are_within(folded, limit)
+    invariant every at, sum in folded { sum == @layer_sum(counters, smaller, at, layers) }
+    invariant every at in 0..position {
+      every count in 0..=layers { @layer_sum(counters, smaller, at, count).abs() <= limit }
+    }
+
     var sum: i128 = 0
     for layer in 0..layers {
+      invariant sum == @layer_sum(counters, smaller, position, layer)
+      invariant every count in 0..=layer {
+        @layer_sum(counters, smaller, position, count).abs() <= limit
+      }
+
+      proof source_is_in_the_table(self, smaller, position, layer)
       sum += counters[(position / layer_size * layers + layer) * layer_size + position % layer_size]
+      prove sum == @layer_sum(counters, smaller, position, layer + 1)
       if sum.abs() > limit { return none }
     }
 

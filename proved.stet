@@ -9,6 +9,7 @@ type History =
   | added(History, List<u8>, Int)
   | merged(History, History)
   | scaled(History, Int)
+  | shrunk(History, Settings)  // These are the settings that it had before.
   | whole(GroupedHistory)
   | sent(History, Format)
 
@@ -18,6 +19,7 @@ type GroupedHistory =
   | added(GroupedHistory, Text, Int)
   | merged(GroupedHistory, GroupedHistory)
   | scaled(GroupedHistory, Int)
+  | shrunk(GroupedHistory, Settings)
   | sent(GroupedHistory, Format)
 
 type Format = bytes | json
@@ -25,7 +27,7 @@ type Format = bytes | json
 data Unreadable {}
 
 // Equal tallies are at a distance of exactly zero, however they were ordered, divided, merged,
-// rescaled, grouped or sent.
+// rescaled, copied, grouped or sent.
 pub proof fn equal_tallies_are_at_zero(
   ours: History,
   theirs: History,
@@ -229,6 +231,91 @@ pub proof fn room_changes_no_distance(
   }
 }
 
+// A real sketch is never refused settings that are within reach. Its copy is the very sketch that
+// the same updates make with those settings, so no call can tell the two apart.
+pub proof fn a_copy_is_as_if_started_with_its_settings(
+  history: History,
+  restarted: History,
+  settings: Settings,
+  wanted: Settings,
+) {
+  require history.updates() == restarted.updates()
+  claim if history.replay(settings) returns original and is_within_reach(settings, wanted) {
+    original.shrunk(wanted).settings == wanted
+  }
+
+  claim if history.replay(settings) returns original
+      and original.shrunk(wanted) returns shrunk
+      and restarted.replay(wanted) returns started {
+    shrunk == started
+  }
+
+  if history.replay(settings) returns original {
+    a_real_sketch_has_a_copy(original, history.updates(), wanted)
+    if original.shrunk(wanted) returns shrunk {
+      a_copy_has_the_same_tally(shrunk, original, history.updates())
+    }
+  }
+}
+
+// The same for each group, where one that has had no updates counts as an empty one.
+pub proof fn a_grouped_copy_is_as_if_started_with_its_settings(
+  history: GroupedHistory,
+  restarted: GroupedHistory,
+  settings: Settings,
+  wanted: Settings,
+) {
+  require history.updates() == restarted.updates()
+  claim if history.replay(settings) returns original and is_within_reach(settings, wanted) {
+    original.shrunk(wanted).settings == wanted
+  }
+
+  claim if history.replay(settings) returns original
+      and original.shrunk(wanted) returns shrunk
+      and restarted.replay(wanted) returns started {
+    have_the_same_groups(shrunk, started)
+  }
+
+  if history.replay(settings) returns original {
+    real_groups_have_copies(original, history.updates(), wanted)
+    if original.shrunk(wanted) returns shrunk {
+      a_grouped_copy_has_the_same_tally(shrunk, original, history.updates())
+    }
+  }
+}
+
+// So copies split just as sketches that were started with their settings do.
+pub proof fn the_same_groups_split_alike(
+  a: GroupedSketch,
+  b: GroupedSketch,
+  a_again: GroupedSketch,
+  b_again: GroupedSketch,
+  confidence: Confidence,
+) {
+  require a.settings == b.settings
+  require have_the_same_groups(a, a_again), have_the_same_groups(b, b_again)
+  claim a.split(b, confidence) == a_again.split(b_again, confidence)
+
+  if a.split(b, confidence) returns gaps and a_again.split(b_again, confidence) returns again {
+    spare = ranks.spare_rows(a.settings.rows, confidence)
+    the_same_groups_have_the_same_gaps(a, b, a_again, b_again, again, spare)
+    gaps_are_found_both_ways(a, b, gaps, again, spare)
+    gaps_are_found_both_ways(b, a, again, gaps, spare)
+    same_members_sorted(gaps, again, is_listed_before)
+  }
+}
+
+// This holds of forged sketches too.
+pub proof fn its_own_settings_give_an_equal_copy(plain: Sketch, grouped: GroupedSketch) {
+  claim plain.shrunk(plain.settings) returns same and same == plain
+  claim grouped.shrunk(grouped.settings) returns same and same == grouped
+
+  a_sketch_is_its_own_copy(plain)
+  prove every _, sketch in grouped.groups { is_its_only_copy(sketch) } by {
+    a_sketch_is_its_own_copy(sketch)
+  }
+}
+
 pub proof fn distance_is_symmetric(a: Sketch, b: Sketch, confidence: Confidence) {
   require a.settings == b.settings
   claim a.distance(b, confidence) == b.distance(a, confidence)
@@ -260,7 +347,7 @@ pub proof fn a_majority_is_most_central(sketches: [Sketch], shared: Sketch) {
 
 // Makes a history's calls.
 fn History.replay(self, settings: Settings) -> Sketch fails Mismatch | TooLarge | Unreadable {
-  claim if @fits() { succeeds }
+  claim if @fits(settings) { succeeds }
   claim if succeeds {
     result.settings == settings and is_sketch_of(result, @updates())
   }
@@ -281,6 +368,13 @@ fn History.replay(self, settings: Settings) -> Sketch fails Mismatch | TooLarge 
       proof scaling_is_linear(earlier.updates(), factor, settings)
       earlier.replay(settings).scaled(factor)
     }
+    :shrunk(earlier, before) => {
+      original = earlier.replay(before)
+      proof a_real_sketch_has_a_copy(original, earlier.updates(), settings)
+      shrunk = original.shrunk(settings)
+      proof a_copy_has_the_same_tally(shrunk, original, earlier.updates())
+      shrunk
+    }
     :whole(grouped) => {
       sketch = grouped.replay(settings)
       proof groups_make_the_whole(sketch, grouped.updates())
@@ -292,7 +386,7 @@ fn History.replay(self, settings: Settings) -> Sketch fails Mismatch | TooLarge 
 
 fn GroupedHistory.replay(self, settings: Settings) -> GroupedSketch
     fails Mismatch | TooLarge | Unreadable {
-  claim if @fits() { succeeds }
+  claim if @fits(settings) { succeeds }
   claim if succeeds {
     result.settings == settings and is_grouped_sketch_of(result, @updates())
   }
@@ -316,6 +410,13 @@ fn GroupedHistory.replay(self, settings: Settings) -> GroupedSketch
     :scaled(earlier, factor) => {
       proof groups_scale(earlier.updates(), factor, settings)
       earlier.replay(settings).scaled(factor)
+    }
+    :shrunk(earlier, before) => {
+      original = earlier.replay(before)
+      proof real_groups_have_copies(original, earlier.updates(), settings)
+      shrunk = original.shrunk(settings)
+      proof a_grouped_copy_has_the_same_tally(shrunk, original, earlier.updates())
+      shrunk
     }
     :sent(earlier, format) => earlier.replay(settings).sent_as(format)
   }
@@ -376,7 +477,7 @@ spec fn History.updates(self) -> [Update] {
     :merged(first, second) => first.updates() + second.updates()
     :scaled(earlier, factor) => times(earlier.updates(), factor)
     :whole(grouped) => grouped.updates()
-    :sent(earlier, _) => earlier.updates()
+    :shrunk(earlier, _) | :sent(earlier, _) => earlier.updates()
   }
 }
 
@@ -386,27 +487,29 @@ spec fn GroupedHistory.updates(self) -> [Update] {
     :added(earlier, key, change) => earlier.updates() + [Update { key: key.bytes, change }]
     :merged(first, second) => first.updates() + second.updates()
     :scaled(earlier, factor) => times(earlier.updates(), factor)
-    :sent(earlier, _) => earlier.updates()
+    :shrunk(earlier, _) | :sent(earlier, _) => earlier.updates()
   }
 }
 
-// Whether the tally is within the limit at every stage.
-spec fn History.fits(self) -> Bool {
+// Whether the tally is within the limit at every stage, and each copy's settings can be reached.
+spec fn History.fits(self, settings: Settings) -> Bool {
   volume_of(@updates()) <= max_volume and match self {
     :empty => true
-    :added(earlier, _, _) => earlier.fits()
-    :merged(first, second) => first.fits() and second.fits()
-    :scaled(earlier, _) | :sent(earlier, _) => earlier.fits()
-    :whole(grouped) => grouped.fits()
+    :added(earlier, _, _) => earlier.fits(settings)
+    :merged(first, second) => first.fits(settings) and second.fits(settings)
+    :scaled(earlier, _) | :sent(earlier, _) => earlier.fits(settings)
+    :shrunk(earlier, before) => earlier.fits(before) and is_within_reach(before, settings)
+    :whole(grouped) => grouped.fits(settings)
   }
 }
 
-spec fn GroupedHistory.fits(self) -> Bool {
+spec fn GroupedHistory.fits(self, settings: Settings) -> Bool {
   volume_of(@updates()) <= max_volume and match self {
     :empty => true
-    :added(earlier, _, _) => earlier.fits()
-    :merged(first, second) => first.fits() and second.fits()
-    :scaled(earlier, _) | :sent(earlier, _) => earlier.fits()
+    :added(earlier, _, _) => earlier.fits(settings)
+    :merged(first, second) => first.fits(settings) and second.fits(settings)
+    :scaled(earlier, _) | :sent(earlier, _) => earlier.fits(settings)
+    :shrunk(earlier, before) => earlier.fits(before) and is_within_reach(before, settings)
   }
 }
 
@@ -462,4 +565,13 @@ spec fn is_grouped_sketch_of(sketch: GroupedSketch, updates: [Update]) -> Bool {
             == projection(in_group(updates, group), sketch.settings, row)
         }
     }
+}
+
+spec fn have_the_same_groups(a: GroupedSketch, b: GroupedSketch) -> Bool {
+  a.settings == b.settings and every group: Text {
+    volume_in(a.groups, group) == volume_in(b.groups, group)
+      and every at in 0..a.settings.counter_count() {
+        counter_in(a.groups, group, at) == counter_in(b.groups, group, at)
+      }
+  }
 }

@@ -16,5 +16,6 @@ part messages
 part proved
 part proofs/centrality
 part proofs/listing
+part proofs/shrinking
 part proofs/symmetry
 part proofs/tallies
