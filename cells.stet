@@ -158,6 +158,8 @@ pub fn Table.fold(self, counters: [i128], smaller: Table, limit: i128) -> List<i
   var folded = List<i128>()
   for position in 0..parts * layer_size {
     invariant folded.size == position and are_within(folded, limit)
+
+    // Each counter so far is the sum of all its layers, and was within the limit all the way.
     invariant every at, sum in folded { sum == @layer_sum(counters, smaller, at, layers) }
     invariant every at in 0..position {
       every count in 0..=layers { @layer_sum(counters, smaller, at, count).abs() <= limit }

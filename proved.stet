@@ -312,7 +312,7 @@ pub proof fn its_own_settings_give_an_equal_copy(plain: Sketch, grouped: Grouped
 
   a_sketch_is_its_own_copy(plain)
   prove every _, sketch in grouped.groups { is_its_only_copy(sketch) } by {
-    a_sketch_is_its_own_copy(sketch)
+    a_sketch_is_its_own_copy(sketch)  // Each group is copied as a plain sketch is.
   }
 }
 

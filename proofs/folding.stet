@@ -58,9 +58,7 @@ pub proof fn source_is_in_the_table(table: Table, smaller: Table, position: Int,
 
   layers_fill_the_table(table, smaller)
   (size, layers) = (smaller.part_size(), table.layers(smaller))
-  cell_is_a_run(0, size, parts)
   cell_is_a_run(position / size, layers, parts)
-  cell_is_a_run(position / size * layers + layer, size, parts * layers)
 }
 
 // The layer that has a key's cell, in the part that has `position`.
@@ -114,12 +112,7 @@ proof fn source_splits(position: Int, width: Int, places: Int, layers: Int, laye
   claim source / width == part * (layers * places) + layer * places + place
   claim source / width / (layers * places) == part
 
-  cell_is_a_run(place, width, places)
-  cell_is_a_run(layer, places, layers)
-  prove position == part * size + (place * width + position % width)
   index_splits(part, place * width + position % width, size)
-  index_splits(part * (layers * places) + layer * places + place, position % width, width)
-  index_splits(part, layer * places + place, layers * places)
 }
 
 proof fn remainder_splits(number: Int, places: Int, layers: Int, layer: Int, place: Int) {
@@ -130,8 +123,5 @@ proof fn remainder_splits(number: Int, places: Int, layers: Int, layer: Int, pla
   claim 0 <= rest / places < layers
   claim (rest == layer * places + place) == (layer == rest / places and place == number % places)
 
-  quotient_bound(rest, places, layers)
-  index_splits(layer, place, places)
   prove number == (number / (layers * places) * layers + rest / places) * places + rest % places
-  index_splits(number / (layers * places) * layers + rest / places, rest % places, places)
 }

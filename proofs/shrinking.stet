@@ -61,7 +61,6 @@ proof fn layers_hold_part_of_the_tally(
     sum == projection(updates, wanted, wanted.rows + position)
   }
 
-  cells.layers_fill_the_table(table, smaller)
   if updates.last() is some(last) {
     layers_hold_part_of_the_tally(updates[..updates.size - 1], ours, wanted, position, count)
     product_is_bounded(last.change, key_weight(wanted, last.key, wanted.rows + position))
@@ -88,9 +87,7 @@ proof fn layers_add_up(
 
   decreases count
 
-  if count == 0 {
-    layers_hold_part_of_the_tally(updates, sketch.settings, wanted, position, 0)
-  } else {
+  if count > 0 {
     layers_add_up(sketch, updates, wanted, position, count - 1)
     cells.source_is_in_the_table(table, smaller, position, count - 1)
     one_more_layer(updates, sketch.settings, wanted, position, count - 1)
