@@ -36,11 +36,12 @@ demo/main.stet shows groups, rescaling and the most central sketch too. Build it
 | `a.differing_keys(b)` | Lists each `key` that differs with its exact `amount`, or returns none if it can't list them all. See "Naming the keys that differ". |
 | `a.merge(b)` | Adds one tally to another, so that shards or cores can each keep a sketch. |
 | `a.scaled(factor)` | Multiplies every quantity by a whole number. For 1.5 times `a` against `b`, compare `a.scaled(3)` with `b.scaled(2)`, which gives twice that gap. |
+| `a.shrunk(settings)` | Returns a copy with smaller settings, and leaves `a` as it is. See "Sending a smaller copy". |
 | `most_central(sketches)` | Returns the position of the one with the least total distance to the others, by its estimates. Its time grows with the cube of their number. |
-| `GroupedSketch(settings)` | Keeps a sketch for each group, where "tools/saw" is in the group "tools". Its keys are text. It has `add`, `merge`, `scaled` and `differing_keys`, and `whole()` gives the plain sketch of all its keys. Each group costs as much as a whole sketch, which is 16 KB of memory by default, so keep them few. |
+| `GroupedSketch(settings)` | Keeps a sketch for each group, where "tools/saw" is in the group "tools". Its keys are text. It has `add`, `merge`, `scaled`, `shrunk` and `differing_keys`, and `whole()` gives the plain sketch of all its keys. Each group costs as much as a whole sketch, which is 16 KB of memory by default, so keep them few. |
 | `a.split(b, confidence)` | Lists the groups that differ, each with its distance, largest first. Each is estimated by itself, so they only roughly add up to the whole estimate, and the confidence is that of each range alone. |
 
-Sketches with different settings fail with `Mismatch`. A sketch fails with `TooLarge` if the sizes of its updates would add up to more than 10^22.
+Sketches with different settings fail with `Mismatch`, and no call shrinks one unasked. A sketch fails with `TooLarge` if the sizes of its updates would add up to more than 10^22.
 
 ## Accuracy and cost
 The error is a share of the gap, however large the tallies are.
@@ -103,20 +104,61 @@ These are for 1,024 rows and three million keys of 64 bytes, with quantities of 
 
 Releases from before there was room read a message if it has no room and a longest key of 64, and refuse any other.
 
+## Sending a smaller copy
+A site with large settings can send a small copy for its daily check, or to a site that hasn't moved to those settings yet. It needs no tally.
+
+```stet
+import bytes
+import local/tallygap { Settings, Sketch }
+
+fn main() {
+  var site = Sketch(Settings { rows: 4096, room: 100_000 }), head_office = Sketch()
+  site.add("bolts", 700)
+  head_office.add("bolts", 100)
+  head_office.add("nuts", 400)
+
+  // For millions of keys, this is about 8 KB in place of 27 MB. It has no table of keys.
+  message = bytes.encode(site.shrunk(Settings {}))
+  received = bytes.try_decode<Sketch>(message) else fail NotASketch {}
+
+  Console.print(head_office.compare(received, 2000).name)  // below
+}
+
+data NotASketch {}
+```
+
+A copy is an ordinary sketch, with the counters that one started with its settings would have, and it has used as much of its 10^22 as the original. It needs the same seed and no more rows, and one of these:
+
+| The copy's room | Its longest key |
+|-|-|
+| None | Any |
+| The same | The same |
+| Less, if its `room / 3 + 16` divides the original's, with each rounded down | The same |
+
+Any other settings fail with a `Mismatch`, whose `ours` is the sketch's settings and whose `theirs` is the wanted ones.
+
+**Most lesser rooms can't be reached, and nor can a shorter longest key with room.** The table doesn't hold what such a copy would need to list keys. So to be able to come down to a room, start from one that's 48 less than a multiple of 3 × (`room / 3 + 16`). For room for 100 that's a multiple of 147, so 246, 981 or 99,912 will do, but 1,000 and 100,000 won't.
+
+A plain copy with the default settings takes under a millisecond, whatever the original's room. One with room takes about 40 ms for each 100,000 of the original's. A copy with no room can't list keys, but anyone who has it can still test a guess at the tally.
+
 ## How it works
 Each of a sketch's rows is the sum of every key's quantity times a whole number that's drawn, by hashing, from a Cauchy distribution. The difference between two sketches' rows is then the gap times one Cauchy number, whose median size is 1. So the median difference estimates the gap, and the differences on either side of it bound the range. This is Indyk's sketch for the L1 distance.
 
 A sketch with room also has a table of cells, and adds each update, times its key's bytes, to five of them. Subtracting two tables cancels the keys that are equal. A cell that's left with one key gives it up by division, and taking that key out of its other cells frees more. This is an invertible Bloom lookup table.
 
+A copy keeps the first rows. For less room it adds cells together, since a key's cell is the remainder of its hash by the number of cells.
+
 ## What's proved
 The laws that span several calls are in proved.stet, and the other claims are on the functions that they describe.
 
-- Equal tallies give an estimate and a range of exactly zero, however their sketches were made by `add`, `merge`, `scaled` and `whole`, and sent on the way. In the same way, `split` lists no group in which the tallies are equal.
+- Equal tallies give an estimate and a range of exactly zero, however their sketches were made by `add`, `merge`, `scaled`, `shrunk` and `whole`, and sent on the way. In the same way, `split` lists no group in which the tallies are equal.
 - Equal tallies, made in any of those ways, give an empty list of keys, and a group in which they're equal isn't given.
 - Adding a list's amounts to the second sketch, in any order and in any pieces that fit, leaves it at a distance of exactly zero from the first, with an empty list. That holds for forged sketches too. A group's list has only that group's keys, and its amounts make up all that the group's counters differ by.
 - A list has no key twice, none that's too long and no amount of zero, and is in the order given above. The groups that are given are just those whose counters differ, in order of name.
 - For plain sketches, the list, or the lack of one, depends only on the settings and the two tallies.
 - The room and the longest key change no distance between plain sketches, nor which updates fit.
+- A copy of a sketch that was made in any of those ways has the same counters, and has used as much of its limit, as one started with the copy's settings and given the same updates. That holds in each group if it's grouped. So copies give the same distances and splits as those would.
+- Such a sketch is refused a copy for just the settings that "Sending a smaller copy" rules out. Any sketch's own settings give an equal copy. `shrunk` can't change the original, since the compiler only lets it read that.
 - Every sketch, plain or grouped, reads back unchanged from its own bytes or JSON.
 - `distance` and `split` are the same in both directions.
 - The estimate is the median of the rows' differences, or the higher of the middle two, rounded to a whole number. The range holds its own estimate, leaves out as many rows at one end as at the other, and starts at 1 or more if the sketches differ in any row.
@@ -135,6 +177,7 @@ The proofs take each key's weights as given, and how many rows a range leaves ou
 - That there's a list when the keys fit, and that it's the tallies' true difference. In slow/seeds.stet, which fills rooms of 1 to 10,001, the worst had no list for 13 seeds in 200,000.
 - That a key which is too long and differs leaves no list, and that swapping the sketches changes only the signs.
 - That room changes no split or most central choice, and that a group's list doesn't depend on how the tallies were put together.
+- That grouped copies list the same keys as sketches started with their settings, and the size of a copy's message.
 - That an update touches as many counters whatever the room, and the size of a message with room for 100.
 - That the most central sketch by its estimates is close to the most central tally.
 - That `add` and `merge` stay quick however many groups a sketch already has.
@@ -144,4 +187,5 @@ The proofs take each key's weights as given, and how many rows a range leaves ou
 ## What's checked as it runs
 - Each list is checked against every row and cell of both sketches before it's returned, and a group's keys are checked to be text and its own. If that fails, there's no list. The proof that a list accounts for the whole difference rests on this check.
 - A received sketch is refused if its size, its counters or its groups' settings are outside their limits, or if a group's name is repeated or has a slash. A grouped sketch with no groups is refused if it asks for more than 2^20 rows, and can't ask for room, so a short message can't make `whole` or `split` use up the memory. There's no checksum, so damage within those limits isn't noticed.
+- A copy with less room is refused with `Mismatch` if cells add up to more than a real sketch's could. Only a forged or damaged sketch's can.
 - A confidence that isn't between 0 and 1, fewer than 64 rows, a negative room or longest key, or settings that need over 2^56 counters, panics.
