@@ -149,27 +149,40 @@ A sketch with room also has a table of cells, and adds each update, times its ke
 A copy keeps the first rows. For less room it adds cells together, since a key's cell is the remainder of its hash by the number of cells.
 
 ## What's proved
-The laws that span several calls are in proved.stet, and the other claims are on the functions that they describe.
+A sketch's *counters* are its rows and its table of keys. A *real* sketch is one that was made by `add`, `merge`, `scaled`, `shrunk` and `whole`, in any order, and perhaps sent on the way. A forged or damaged one isn't real. A rule holds for those too, unless it speaks of tallies or of real sketches.
 
-- Equal tallies give an estimate and a range of exactly zero, however their sketches were made by `add`, `merge`, `scaled`, `shrunk` and `whole`, and sent on the way. In the same way, `split` lists no group in which the tallies are equal.
-- Equal tallies, made in any of those ways, give an empty list of keys, and a group in which they're equal isn't given.
-- Adding a list's amounts to the second sketch, in any order and in any pieces that fit, leaves it at a distance of exactly zero from the first, with an empty list. That holds for forged sketches too. A group's list has only that group's keys, and its amounts make up all that the group's counters differ by.
-- A list has no key twice, none that's too long and no amount of zero, and is in the order given above. The groups that are given are just those whose counters differ, in order of name.
-- For plain sketches, the list, or the lack of one, depends only on the settings and the two tallies.
-- The room and the longest key change no distance between plain sketches, nor which updates fit.
-- A copy of a sketch that was made in any of those ways has the same counters, and has used as much of its limit, as one started with the copy's settings and given the same updates. That holds in each group if it's grouped. So copies give the same distances and splits as those would.
-- Such a sketch is refused a copy for just the settings that "Sending a smaller copy" rules out. Any sketch's own settings give an equal copy. `shrunk` can't change the original, since the compiler only lets it read that.
+**The proofs don't say how near an estimate is to the true gap, or that sketches which differ get a list.** Nor do they say that a distance of zero or an empty list means equal tallies, and with chosen keys it may not. They take as given each key's weights and how many rows a range leaves out, and assume that memory doesn't run out.
+
+Updates and messages:
+- `add`, `merge`, `scaled` and `whole` are exact, for plain and grouped sketches. They're refused only for other settings or past the limit of 10^22, and then change nothing.
+- An update goes to its key's group and no other.
 - Every sketch, plain or grouped, reads back unchanged from its own bytes or JSON.
-- `distance` and `split` are the same in both directions.
-- The estimate is the median of the rows' differences, or the higher of the middle two, rounded to a whole number. The range holds its own estimate, leaves out as many rows at one end as at the other, and starts at 1 or more if the sketches differ in any row.
-- A comparison is undecided exactly when the range includes the tolerance, and is above exactly when the whole range is.
-- `add`, `merge` and `scaled` are exact, on plain and on grouped sketches, and so is `whole`. They're refused only for other settings or past the limit of 10^22, and then change nothing. An update goes to its key's group and no other.
-- `split` lists just the groups whose rows differ, once each, largest first and then by name. Each has the distance that the rule above gives for its rows.
-- `most_central` returns the first sketch with the least total, once each estimate is lowered to the shortest way round through the others. If more than half of the sketches have the same rows, it's one of those.
 - `distance`, `compare`, `differing_keys`, `merge`, `split` and `most_central` refuse sketches with different settings.
-- No index is out of range, no sum overflows, and no call with a valid confidence and settings panics, whatever a received sketch holds. `differing_keys` always ends.
+- With valid settings and a valid confidence, no call on a sketch panics or overflows, and `differing_keys` always ends. That reading a bad message never panics is only tested.
 
-The proofs take each key's weights as given, and how many rows a range leaves out. So they say nothing about how near an estimate is to the true gap, or whether sketches that differ get a list. They also assume that memory doesn't run out.
+Distances:
+- Equal tallies give an estimate and a range of exactly zero, and `split` lists no group in which they're equal.
+- `distance` and `split` are the same in both directions.
+- The estimate is the median of the rows' differences, or the higher of the middle two, rounded to a whole number. The range holds the estimate, and leaves out as many rows at one end as at the other. If any row differs, both are at least 1.
+- A comparison is undecided exactly when the range includes the tolerance, and is above exactly when the whole range is.
+- `split` lists just the groups whose rows differ, once each, largest first and then by name. Each has the distance between its own rows.
+- `most_central` returns the first sketch with the least total distance to the others. The distance that it uses is the estimate, or the shortest way round through other sketches if that's less. If more than half of the sketches have the same rows, it returns one of those.
+- For the same tallies, the room and the longest key change no distance between plain sketches, nor which updates fit.
+
+Lists of keys:
+- Equal tallies give an empty list. Grouped sketches give just the groups whose counters differ, in order of name, and so never one in which the tallies are equal.
+- Adding a list's amounts to the second sketch leaves it at a distance of exactly zero from the first, with an empty list. They can be added in any order, and in any pieces that fit.
+- A group's list has only that group's keys, and accounts for all of the difference in its counters.
+- A list has no key twice, none that's too long and no amount of zero. The largest amount comes first, ignoring its sign, and ties go by the keys' bytes.
+- For plain sketches, the list, or the lack of one, depends only on the settings and the two tallies.
+
+Copies:
+- A copy of a real sketch has the same counters as one that was started with the copy's settings and given the same updates, and has used as much of its limit. That holds in each group if it's grouped. So it gives the same distances and splits.
+- A real sketch is refused a copy for just the settings that "Sending a smaller copy" rules out.
+- A sketch's own settings give an equal copy.
+- `shrunk` can't change the original, since the compiler only lets it read that.
+
+The laws that span several calls are in proved.stet, and the other claims are on the functions that they describe.
 
 ## What's only tested
 - That the weights follow a Cauchy distribution, depend on all of a key and a seed, and never change.
@@ -181,6 +194,7 @@ The proofs take each key's weights as given, and how many rows a range leaves ou
 - That an update touches as many counters whatever the room, and the size of a message with room for 100.
 - That the most central sketch by its estimates is close to the most central tally.
 - That `add` and `merge` stay quick however many groups a sketch already has.
+- That a forged, damaged or cut message is read or refused without a panic.
 - The default settings and confidence, and what a failure says.
 - That a sketch is written and read as it was in the first version, or with room as it was when that was added (golden/).
 
