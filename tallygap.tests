@@ -49,3 +49,53 @@ test "a sketch with room is made, written and read as it was when room was added
   expect bytes.encode(sketch) == room_bytes
   expect bytes.try_decode<GroupedSketch>(room_bytes) == sketch
 }
+
+// Each of these folders has the lists that one release wrote. f1a99b2 is the last one before there
+// was room, and 704dbf4 is a later one.
+const early_days: [u8] = embed "golden/f1a99b2/days.bin"
+const early_site: [u8] = embed "golden/f1a99b2/site.bin"
+const early_grouped: [u8] = embed "golden/f1a99b2/grouped_days.bin"
+const later_days: [u8] = embed "golden/704dbf4/days.bin"
+const later_site: [u8] = embed "golden/704dbf4/site.bin"
+const later_grouped: [u8] = embed "golden/704dbf4/grouped_days.bin"
+
+data Site is Bytes { name: Text, days: List<Sketch> }
+
+fn two_days() -> List<Sketch> {
+  var first = Sketch(), second = Sketch()
+  first.add("bolts", 700)
+  second.add("bolts", 100)
+  second.add("nuts", 400)
+  [first, second]
+}
+
+fn two_grouped_days() -> List<GroupedSketch> {
+  var first = GroupedSketch()
+  first.add("tools/saw", 500)
+  [first, GroupedSketch()]
+}
+
+test "a list of sketches is read, whichever release saved it" {
+  days = bytes.try_decode<List<Sketch>>(each(early_days, later_days)) else panic("it's lost")
+  expect days == two_days()
+  expect days[0].distance(days[1]) == Distance { estimate: 949, low: 844, high: 1116 }
+}
+
+test "so is a record that holds one" {
+  site = bytes.try_decode<Site>(each(early_site, later_site))
+  expect site == Site { name: "north", days: two_days() }
+}
+
+test "so is a list of grouped sketches" {
+  saved = each(early_grouped, later_grouped)
+  days = bytes.try_decode<List<GroupedSketch>>(saved) else panic("it's lost")
+  expect days == two_grouped_days()
+  expect days[0].split(days[1])
+    == [GroupGap { group: "tools", distance: Distance { estimate: 550, low: 475, high: 610 } }]
+}
+
+test "lists are written in the one form that every release can read" {
+  expect bytes.encode(two_days()) == later_days
+  expect bytes.encode(Site { name: "north", days: two_days() }) == later_site
+  expect bytes.encode(two_grouped_days()) == later_grouped
+}
