@@ -67,3 +67,98 @@ test "a grouped sketch whose groups disagree on the room or the longest key is r
   groups = Map<Text, Sketch>.of_pairs([("paint", sketches[0]), ("tools", sketches[1])])
   expect GroupedSketch.from_stand_in(GroupedMessage { settings: header_of(small), groups }) is none
 }
+
+// These are the first version's types, so they're written and read just as it did.
+data FirstSettings { rows: Size = 1024, seed: u64 = 0 }
+data FirstSketch is Bytes, Json { settings: FirstSettings, volume: i128, counters: List<i128> }
+data FirstGrouped is Bytes, Json { settings: FirstSettings, groups: Map<Text, FirstSketch> }
+
+fn Settings.as_first(self) -> FirstSettings { FirstSettings { rows: @rows, seed: @seed } }
+
+fn Sketch.as_first(self) -> FirstSketch {
+  FirstSketch { settings: @settings.as_first(), volume: @volume, counters: @counters }
+}
+
+fn GroupedSketch.as_first(self) -> FirstGrouped {
+  groups = Map.of_pairs(@groups.map((group, sketch) => (Text(group), sketch.as_first())))
+  FirstGrouped { settings: @settings.as_first(), groups }
+}
+
+fn grouped_of(updates: [(Key, Int)], settings: Settings) -> GroupedSketch {
+  var sketch = GroupedSketch(settings)
+  for (key, change) in updates { sketch.add("{key.name}/part", change) }
+  sketch
+}
+
+// Every other kind of value that bytes can hold.
+type Other =
+  | nothing
+  | numbers(Int, u64, F32, F64)
+  | text(Text?, List<u8>)
+  | packed(List<Int>, List<u16>, List<F64>)
+  | records(List<FirstSettings>)
+
+// Each place in which a user might keep sketches, among other data.
+data Archive<S: Owned> {
+  others: List<Other>,
+  last: S?,
+  list: List<S>,
+  arrays: List<[S; 2]>,
+  queue: Deque<S>,
+  by_name: Map<Text, List<S>>,
+  shelves: List<Shelf<S>>,
+}
+
+Archive<S: Bytes<For> + Copy + Owned> is Bytes
+
+data Shelf<S: Owned> { others: List<Other>, held: Held<S> }
+type Held<S: Owned> = nothing | lists(List<List<S>>, Int)
+
+fn archive_of<S: Copy + Owned>(sketches: List<S>, others: List<Other>) -> Archive<S> {
+  var queue = Deque<S>()
+  for sketch in sketches { queue.push_back(sketch) }
+
+  Archive {
+    others,
+    last: sketches.last(),
+    list: sketches,
+    arrays: sketches.map(sketch => [sketch, sketches[0]]),
+    queue,
+    by_name: Map.of_pairs([("north", sketches), ("south", [])]),
+    shelves: [
+      Shelf { others, held: :lists([sketches, sketches], -1) },
+      Shelf { others, held: :nothing },
+    ],
+  }
+}
+
+// Checks that each version reads what the other wrote. Values are compared by their bytes, since a
+// NaN isn't equal to itself.
+fn cross_read<Today: Bytes<bytes.Anywhere> + Owned, First: Bytes<bytes.Anywhere> + Owned>(
+  today: Today,
+  first: First,
+) {
+  (new, saved) = (bytes.encode(today), bytes.encode(first))
+  expect bytes.try_decode<Today>(each(saved, new)).map(value => bytes.encode(value)) == new
+  expect bytes.try_decode<First>(new).map(value => bytes.encode(value)) == saved
+}
+
+test "sketches cross between today and the first version, inside any data" (
+  tallies: List<List<(Key, Int)>>,
+  seed: u64,
+  others: List<Other>,
+) {
+  settings = Settings { ..small, seed }
+  if each(true, false) {
+    plain = tallies.map(tally => sketch_of(tally, settings))
+    cross_read(archive_of(plain, others), archive_of(plain.map(it => it.as_first()), others))
+  } else {
+    grouped = tallies.map(tally => grouped_of(tally, settings))
+    cross_read(archive_of(grouped, others), archive_of(grouped.map(it => it.as_first()), others))
+  }
+}
+
+test "a long list that the first version saved is read" {
+  days = List.filled_by(each(23, 24, 255, 256, 365), day => sketch_of([(:bolts, day)]))
+  cross_read(days, days.map(day => day.as_first()))
+}
