@@ -15,7 +15,7 @@ fn main() {
   there.add("nuts", 400)
 
   message = bytes.encode(there)  // Only this has to travel. JSON works too.
-  received = bytes.try_decode<Sketch>(message) else fail NotASketch {}
+  received = tallygap.try_decode<Sketch>(message) else fail NotASketch {}
 
   gap = here.distance(received)  // The true gap is 600 + 400.
   Console.print("{gap.estimate}, and 99% surely from {gap.low} to {gap.high}")
@@ -38,6 +38,7 @@ demo/main.stet shows groups, rescaling and the most central sketch too. Build it
 | `a.scaled(factor)` | Multiplies every quantity by a whole number. For 1.5 times `a` against `b`, compare `a.scaled(3)` with `b.scaled(2)`, which gives twice that gap. |
 | `a.shrunk(settings)` | Returns a copy with smaller settings, and leaves `a` as it is. See "Sending a smaller copy". |
 | `most_central(sketches)` | Returns the position of the one with the least total distance to the others, by its estimates. Its time grows with the cube of their number. |
+| `try_decode<T>(saved)` | Reads a sketch, or any value that holds some, from bytes that any release wrote. `try_decode_at` reads one value among several. See "Saving and sending". |
 | `GroupedSketch(settings)` | Keeps a sketch for each group, where "tools/saw" is in the group "tools". Its keys are text. It has `add`, `merge`, `scaled`, `shrunk` and `differing_keys`, and `whole()` gives the plain sketch of all its keys. Each group costs as much as a whole sketch, which is 16 KB of memory by default, so keep them few. |
 | `a.split(b, confidence)` | Lists the groups that differ, each with its distance, largest first. Each is estimated by itself, so they only roughly add up to the whole estimate, and the confidence is that of each range alone. |
 
@@ -102,7 +103,14 @@ fn main() {
 
 These are for 1,024 rows and three million keys of 64 bytes, with quantities of up to a million. Larger quantities take more bytes, but room for 100 never takes 90 KB. The time to list grows with the number of keys listed times the rows. A grouped sketch costs this much for each group, and one with room always has the group "".
 
-Releases from before there was room read a message if it has no room and a longest key of 64, and refuse any other.
+## Saving and sending
+Write a sketch, alone or inside your own data, with `bytes.encode` or `json.encode`.
+
+**Read bytes with this package's `try_decode`, in place of `bytes.try_decode`.** That one returns none for a list, an array or a queue of sketches that was saved before there was room, and for anything that holds one. This one reads them as they were saved, with no room and a longest key of 64. It can't help with a store's rows, which the store reads by itself.
+
+If your project has run `stet accept` on a type that holds a sketch, an upgrade may stop its build with `old-bytes` until you run the command that the error gives. For a type that holds such a list, that's `TYPE:lost`. It deletes nothing, and `try_decode` still reads the old bytes.
+
+Releases from before there was room read a sketch if it has no room and a longest key of 64, and refuse any other. They don't read a bare `Settings` that's in a record of yours, as bytes.
 
 ## Sending a smaller copy
 A site with large settings can send a small copy for its daily check, or to a site that hasn't moved to those settings yet. It needs no tally.
@@ -119,7 +127,7 @@ fn main() {
 
   // For millions of keys, this is about 8 KB in place of 27 MB. It has no table of keys.
   message = bytes.encode(site.shrunk(Settings {}))
-  received = bytes.try_decode<Sketch>(message) else fail NotASketch {}
+  received = tallygap.try_decode<Sketch>(message) else fail NotASketch {}
 
   Console.print(head_office.compare(received, 2000).name)  // below
 }
@@ -197,6 +205,7 @@ The laws that span several calls are in proved.stet, and the other claims are on
 - That a forged, damaged or cut message is read or refused without a panic.
 - The default settings and confidence, and what a failure says.
 - That a sketch is written and read as it was in the first version, or with room as it was when that was added (golden/).
+- That sketches inside lists and other data cross to and from earlier releases.
 
 ## What's checked as it runs
 - Each list is checked against every row and cell of both sketches before it's returned, and a group's keys are checked to be text and its own. If that fails, there's no list. The proof that a list accounts for the whole difference rests on this check.

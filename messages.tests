@@ -139,7 +139,7 @@ fn cross_read<Today: Bytes<bytes.Anywhere> + Owned, First: Bytes<bytes.Anywhere>
   first: First,
 ) {
   (new, saved) = (bytes.encode(today), bytes.encode(first))
-  expect bytes.try_decode<Today>(each(saved, new)).map(value => bytes.encode(value)) == new
+  expect try_decode<Today>(each(saved, new)).map(value => bytes.encode(value)) == new
   expect bytes.try_decode<First>(new).map(value => bytes.encode(value)) == saved
 }
 
@@ -161,4 +161,25 @@ test "sketches cross between today and the first version, inside any data" (
 test "a long list that the first version saved is read" {
   days = List.filled_by(each(23, 24, 255, 256, 365), day => sketch_of([(:bolts, day)]))
   cross_read(days, days.map(day => day.as_first()))
+}
+
+test "old and new lists are read one after another" {
+  days: List<Sketch> = [sketch_of([(:bolts, 1)]), sketch_of([(:nuts, 2)])]
+  saved = bytes.encode(days.map(day => day.as_first()))
+  journal = saved + bytes.encode(days) + saved
+
+  var at = 0
+  for _ in 0..2 { expect try_decode_at<List<Sketch>>(journal, edit at) == days }
+  expect try_decode_at<List<GroupedSketch>>(journal, edit at) is none
+  expect try_decode_at<List<Sketch>>(journal, edit at) == days and at == journal.size
+  expect try_decode_at<List<Sketch>>(journal, edit at) is none
+}
+
+test "an old list is refused if it's cut short, runs on or has an impossible sketch" {
+  day = sketch_of([(:bolts, 1)]).as_first()
+  saved = bytes.encode([day, day])
+  expect try_decode<List<Sketch>>(saved) is not none
+  for size in 0..saved.size { expect try_decode<List<Sketch>>(saved[..size]) is none }
+  expect try_decode<List<Sketch>>(saved + [0]) is none
+  expect try_decode<List<Sketch>>(bytes.encode([day, FirstSketch { ..day, volume: 0 }])) is none
 }

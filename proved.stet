@@ -467,6 +467,12 @@ fn GroupedSketch.sent_as(self, format: Format) -> GroupedSketch fails Unreadable
   received else fail Unreadable {}
 }
 
+// This package's own reader accepts them too.
+pub proof fn try_decode_reads_them_back(plain: Sketch, grouped: GroupedSketch) {
+  claim try_decode<Sketch>(bytes.encode(plain)) == plain
+  claim try_decode<GroupedSketch>(bytes.encode(grouped)) == grouped
+}
+
 spec data Update { key: List<u8>, change: Int }
 
 // The tally that a history stands for, as a list of changes with no limit on their sizes.

@@ -76,19 +76,19 @@ fn two_grouped_days() -> List<GroupedSketch> {
 }
 
 test "a list of sketches is read, whichever release saved it" {
-  days = bytes.try_decode<List<Sketch>>(each(early_days, later_days)) else panic("it's lost")
+  days = try_decode<List<Sketch>>(each(early_days, later_days)) else panic("it's lost")
   expect days == two_days()
   expect days[0].distance(days[1]) == Distance { estimate: 949, low: 844, high: 1116 }
 }
 
 test "so is a record that holds one" {
-  site = bytes.try_decode<Site>(each(early_site, later_site))
+  site = try_decode<Site>(each(early_site, later_site))
   expect site == Site { name: "north", days: two_days() }
 }
 
 test "so is a list of grouped sketches" {
   saved = each(early_grouped, later_grouped)
-  days = bytes.try_decode<List<GroupedSketch>>(saved) else panic("it's lost")
+  days = try_decode<List<GroupedSketch>>(saved) else panic("it's lost")
   expect days == two_grouped_days()
   expect days[0].split(days[1])
     == [GroupGap { group: "tools", distance: Distance { estimate: 550, low: 475, high: 610 } }]

@@ -32,7 +32,7 @@ fn main() {
 
   // Only these bytes travel between the warehouses.
   message = bytes.encode(take_stock(north_drift))
-  north = bytes.try_decode<GroupedSketch>(message) else panic("it was just encoded")
+  north = tallygap.try_decode<GroupedSketch>(message) else panic("it was just encoded")
   Console.print("The north sent {message.size} bytes. The true gap is 34000.")
 
   gap = head_office.whole().distance(north.whole())
