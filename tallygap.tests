@@ -1,3 +1,5 @@
+import ./helpers { through_floats }
+
 // The files in golden/ were written by the first version of this package. Other machines may still
 // run it, so if one of these tests fails, mend the code and leave the files as they are.
 const plain_bytes: [u8] = embed "golden/plain.bin"
@@ -98,4 +100,25 @@ test "lists are written in the one form that every release can read" {
   expect bytes.encode(two_days()) == later_days
   expect bytes.encode(Site { name: "north", days: two_days() }) == later_site
   expect bytes.encode(two_grouped_days()) == later_grouped
+}
+
+const random_seed: u64 = 18364758544493064720
+
+test "a sketch comes through a tool that reads numbers as floats" {
+  settings = Settings { seed: random_seed }
+  var sent = Sketch(settings)
+  sent.add("bolts", 700)
+
+  var received = json.try_decode<Sketch>(through_floats(json.encode(sent))) else panic("refused")
+  expect received.settings.seed == random_seed
+  expect received.distance(Sketch(settings)) == Distance { estimate: 698, low: 617, high: 803 }
+  received.add("bolts", -700)
+  expect received.distance(Sketch(settings)).estimate == 0
+}
+
+test "so does a grouped sketch with room" {
+  var sent = GroupedSketch(Settings { room: 10, seed: each(9007199254740993, u64.max_value()) })
+  sent.add("tools/saw", 500)
+  received = json.try_decode<GroupedSketch>(through_floats(json.encode(sent)))
+  expect received?.split(sent) == []
 }
