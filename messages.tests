@@ -1,4 +1,4 @@
-import ./helpers { Key, roomy, sketch_of, small }
+import ./helpers { Key, Notation, roomy, sketch_of, small, through_floats }
 
 type Few = Int where 0 <= it <= 3
 
@@ -182,4 +182,52 @@ test "an old list is refused if it's cut short, runs on or has an impossible ske
   for size in 0..saved.size { expect try_decode<List<Sketch>>(saved[..size]) is none }
   expect try_decode<List<Sketch>>(saved + [0]) is none
   expect try_decode<List<Sketch>>(bytes.encode([day, FirstSketch { ..day, volume: 0 }])) is none
+}
+
+// Seeds are drawn evenly by their number of bits, and often next to a power of two.
+type Bits = Int where 0 <= it <= 63
+type Near = random(u64) | under | at | over
+
+fn seed_of(bits: Bits, near: Near) -> u64 {
+  power = u64(1) << bits
+  match near {
+    :random(number) => power + (number *% 0x9e37_79b9_7f4a_7c15) % power
+    :under => power - 1
+    :at => power
+    :over => power + 1
+  }
+}
+
+fn after_tool<T: Json + Owned>(value: T, notation: Notation) -> T? {
+  json.try_decode<T>(through_floats(json.encode(value), notation))
+}
+
+test "a tool that reads floats changes no sketch, whatever its seed" (
+  updates: List<(Key, Int)>,
+  bits: Bits,
+  near: Near,
+  notation: Notation,
+) {
+  settings = Settings { ..each(small, roomy), seed: seed_of(bits, near) }
+  (plain, grouped) = (sketch_of(updates, settings), grouped_of(updates, settings))
+  expect after_tool(plain, notation) == plain and after_tool(grouped, notation) == grouped
+}
+
+fn cross_read_json<Today: Json + Owned + Equal, First: Json + Owned + Equal>(
+  today: Today,
+  first: First,
+) {
+  expect json.try_decode<Today>(json.encode(first)) == today
+  expect json.try_decode<First>(json.encode(today)) == first
+}
+
+test "JSON crosses between today and the first version, whatever its seed" (
+  updates: List<(Key, Int)>,
+  bits: Bits,
+  near: Near,
+) {
+  settings = Settings { ..small, seed: seed_of(bits, near) }
+  (plain, grouped) = (sketch_of(updates, settings), grouped_of(updates, settings))
+  cross_read_json(plain, plain.as_first())
+  cross_read_json(grouped, grouped.as_first())
 }
