@@ -21,11 +21,13 @@
 13. Making a copy, or being refused one, never changes the original.
 14. A copy has the counters that a sketch started with its settings would have, and has used as much of its 10^22, in each group if it's grouped. So it gives the same distances, splits and lists. A copy with a sketch's own settings is equal to it.
 15. A copy needs the same seed and no more rows. With no room, it may have any longest key. With room, it needs the same longest key, no more room, and a `room / 3 + 16` (rounded down) that divides the original's. Any other settings are a mismatch, which gives the sketch's settings and then the wanted ones.
+16. A sketch's JSON comes through a tool that reads numbers as 64-bit floats as the same sketch, whatever its seed.
 
 ## Other rules
 - There's no defense against people who choose keys. With the default seed, a million of "kflabnndjmjkfelo" and a million of "aeianlclngobkcka" are at a distance of exactly 0.
 - A message has no checksum, so noticing damage is left to whatever carries it.
 - A message that leaves out the rows or the seed is read as having the default.
+- In JSON, a seed is read from digits, bare or in quotes. One under 2^53 may also have a point or an exponent. A larger bare seed that a tool rounded to other digits can't be told from a true one.
 - A message has only the first version's fields, since earlier releases refuse bytes with any other. Its room and longest key are the last two numbers in each sketch's `counters`, and are left out if they're both the defaults.
 - Estimates and ranges are whole numbers, rounded to the nearest. With an even number of rows, the median is the higher of the middle two.
 - Equal tallies are undecided against a tolerance of 0, since their range includes it. To test for equality, see whether the estimate is 0.

@@ -106,6 +106,8 @@ These are for 1,024 rows and three million keys of 64 bytes, with quantities of 
 ## Saving and sending
 Write a sketch, alone or inside your own data, with `bytes.encode` or `json.encode`.
 
+In JSON, a seed of 2^53 or more is in quotes, as the counters are, so a tool that reads numbers as floating point leaves a sketch as it is. Earlier releases read that too, but they write every seed bare, so keep their JSON away from such tools. A bare `Settings` in a record of yours has a bare seed as well.
+
 **Read bytes with this package's `try_decode`, in place of `bytes.try_decode`.** That one returns none for a list, an array or a queue of sketches that was saved before there was room, and for anything that holds one. This one reads them as they were saved, with no room and a longest key of 64. It can't help with a store's rows, which the store reads by itself.
 
 If your project has run `stet accept` on a type that holds a sketch, an upgrade may stop its build with `old-bytes` until you run the command that the error gives. For a type that holds such a list, that's `TYPE:lost`. It deletes nothing, and `try_decode` still reads the old bytes.
@@ -157,14 +159,14 @@ A sketch with room also has a table of cells, and adds each update, times its ke
 A copy keeps the first rows. For less room it adds cells together, since a key's cell is the remainder of its hash by the number of cells.
 
 ## What's proved
-A sketch's *counters* are its rows and its table of keys. A *real* sketch is one that was made by `add`, `merge`, `scaled`, `shrunk` and `whole`, in any order, and perhaps sent on the way. A forged or damaged one isn't real. A rule holds for those too, unless it speaks of tallies or of real sketches.
+A sketch's *counters* are its rows and its table of keys. A *real* sketch is one that was made by `add`, `merge`, `scaled`, `shrunk` and `whole`, in any order, and perhaps sent as bytes on the way. A forged or damaged one isn't real. A rule holds for those too, unless it speaks of tallies or of real sketches.
 
 **The proofs don't say how near an estimate is to the true gap, or that sketches which differ get a list.** Nor do they say that a distance of zero or an empty list means equal tallies, and with chosen keys it may not. They take as given each key's weights and how many rows a range leaves out, and assume that memory doesn't run out.
 
 Updates and messages:
 - `add`, `merge`, `scaled` and `whole` are exact, for plain and grouped sketches. They're refused only for other settings or past the limit of 10^22, and then change nothing.
 - An update goes to its key's group and no other.
-- Every sketch, plain or grouped, reads back unchanged from its own bytes or JSON.
+- Every sketch, plain or grouped, reads back unchanged from its own bytes. For JSON, that's only tested.
 - `distance`, `compare`, `differing_keys`, `merge`, `split` and `most_central` refuse sketches with different settings.
 - With valid settings and a valid confidence, no call on a sketch panics or overflows, and `differing_keys` always ends. That reading a bad message never panics is only tested.
 
@@ -204,7 +206,8 @@ The laws that span several calls are in proved.stet, and the other claims are on
 - That `add` and `merge` stay quick however many groups a sketch already has.
 - That a forged, damaged or cut message is read or refused without a panic.
 - The default settings and confidence, and what a failure says.
-- That a sketch is written and read as it was in the first version, or with room as it was when that was added (golden/).
+- That a sketch is written and read as it was in the first version, apart from a seed's quotes, or with room as it was when that was added (golden/).
+- That a sketch reads back unchanged from its JSON, even after a tool has read its numbers as floating point.
 - That sketches inside lists and other data cross to and from earlier releases.
 
 ## What's checked as it runs

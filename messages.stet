@@ -7,6 +7,7 @@
 part of tallygap
 
 import bytes { Bytes }
+import format
 import json { Json }
 import ./old_lists
 
@@ -32,15 +33,44 @@ pub fn try_decode_at<T: Bytes<bytes.Anywhere> + Owned>(saved: [u8], edit at: Int
   value
 }
 
-data Header { rows: Rows = 1024, seed: u64 = 0 }
+data Header { rows: Rows = 1024, seed: Seed = 0 }
 data Message { settings: Header, volume: i128, counters: List<i128> }
 data GroupedMessage { settings: Header, groups: Map<Text, Sketch> }
 
-fn header_of(settings: Settings) -> Header { Header { rows: settings.rows, seed: settings.seed } }
+fn header_of(settings: Settings) -> Header {
+  Header { rows: settings.rows, seed: Seed(settings.seed) }
+}
 
-fn Header.settings(self) -> Settings { Settings { rows: @rows, seed: @seed } }
+fn Header.settings(self) -> Settings { Settings { rows: @rows, seed: u64(@seed) } }
 
 fn fits_header(settings: Settings) -> Bool { header_of(settings).settings() == settings }
+
+// Every format but JSON writes this as a u64.
+type Seed = distinct u64
+
+// A tool that reads numbers as floats keeps those under this, and may round the rest.
+const first_inexact = 1 << 53
+
+// A seed is in quotes only if a tool could round it, since earlier releases refuse a smaller one
+// that is.
+pub Seed is Json {
+  fn put_to(self, edit out: json.Out, _: format.Levels) {
+    if self < first_inexact { out.put_uint(u64(self)) } else { out.put_text("{self}") }
+  }
+
+  fn get_from<I: format.Reader of json.In>(edit input: I, _: format.Levels) -> Seed? {
+    seed = parse_seed(try input.digits())
+    Seed(try input.read_or_unfit(seed, "must be a whole number from 0 to 2^64 - 1"))
+  }
+}
+
+// A tool may print a bare seed as a float, such as 1.2e7. A large one like that has been rounded.
+fn parse_seed(number: Str) -> u64? {
+  if number.to_u64() is some(seed) { return seed }
+  float = try number.to_float()
+  whole = try float.to_int(0, first_inexact - 1)
+  if F64(whole) == float { u64(whole) } else { none }
+}
 
 pub Sketch is Bytes, Json
 

@@ -231,3 +231,18 @@ test "JSON crosses between today and the first version, whatever its seed" (
   cross_read_json(plain, plain.as_first())
   cross_read_json(grouped, grouped.as_first())
 }
+
+fn seed_in(number: Str) -> u64? {
+  message = "\{\"settings\":\{\"seed\":{number}},\"groups\":\{}}"
+  json.try_decode<GroupedSketch>(message)?.settings.seed
+}
+
+test "a seed is read exactly or refused" {
+  expect seed_in(each("1200", "1200.0", "1.2e+3", "1.2E3")) == 1200
+  expect seed_in("9007199254740991.0") == 9007199254740991
+  expect seed_in(each("18446744073709551615", `"18446744073709551615"`)) == u64.max_value()
+
+  rounded = ["9007199254740992.0", "1.8364758544493064e19", "18446744073709552000"]
+  impossible = ["-1", "1.5", "1e999", "null", "[7]", `""`, `"NaN"`, `"18446744073709551616"`]
+  for number in rounded.list() + impossible.list() { expect seed_in(number) is none }
+}

@@ -15,11 +15,17 @@ const golden_updates: List<(Text, Int)> = [
   ("", 3),
 ]
 
+// The one change since then is that a seed this large is in quotes.
+fn as_written_today(first: Str) -> Text {
+  first.replace(`"seed":18364758544493064720`, `"seed":"18364758544493064720"`)
+}
+
 test "a sketch is made, written and read as it was in the first version" {
   var sketch = Sketch(golden_settings)
   for (key, change) in golden_updates { sketch.add(key, change) }
 
-  expect bytes.encode(sketch) == plain_bytes and json.encode(sketch) == plain_json
+  expect bytes.encode(sketch) == plain_bytes
+  expect json.encode(sketch) == as_written_today(plain_json)
   expect bytes.try_decode<Sketch>(plain_bytes) == sketch
   expect json.try_decode<Sketch>(plain_json) == sketch
 }
@@ -28,7 +34,8 @@ test "a grouped sketch is made, written and read as it was in the first version"
   var sketch = GroupedSketch(golden_settings)
   for (key, change) in golden_updates { sketch.add(key, change) }
 
-  expect bytes.encode(sketch) == grouped_bytes and json.encode(sketch) == grouped_json
+  expect bytes.encode(sketch) == grouped_bytes
+  expect json.encode(sketch) == as_written_today(grouped_json)
   expect bytes.try_decode<GroupedSketch>(grouped_bytes) == sketch
   expect json.try_decode<GroupedSketch>(grouped_json) == sketch
 }
