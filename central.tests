@@ -64,3 +64,17 @@ test "the chosen tally's true total is close to the least" (tallies: [List<(Key,
     most_central(wide.map(tally => sketch_of(tally, Settings {}))) else panic("there are sketches")
   expect totals.all(total => 2 * totals[chosen] <= 3 * total)
 }
+
+test "a stray isn't chosen over two replicas that agree when a fourth was wiped" {
+  good: List<(Key, Int)> = [(:bolts, 1_000_000_000)]
+  tallies: List<List<(Key, Int)>> = [good + [(:nuts, 1000)], good, good, []]
+  for seed in 0..1000 {
+    settings = Settings { seed: u64(seed) }
+    expect most_central(tallies.map(tally => sketch_of(tally, settings))) == 1
+  }
+}
+
+// Equal totals go to the tally that the most sketches share, and then to the first.
+expect most_central(with_bolts([100, 200, 200, 0])) == 1
+expect most_central(with_bolts([0, 0, 100, 200, 300])) == 2
+expect most_central(with_bolts([900, 5, 5, 900])) == 0
