@@ -32,6 +32,11 @@ pub fn most_central(sketches: [Sketch]) -> Int? fails Mismatch {
   estimates.find_min_by(row => total_of(row))
 }
 
+// How many of the sketches are at a distance of zero from this one.
+spec fn sharers(sketches: [Sketch], shared: Sketch) -> Int {
+  sketches.count(sketch => sketch.rows() == shared.rows())
+}
+
 // For each two sketches, the median reading, which `Sketch.distance` claims as its estimate.
 spec fn estimates_among(sketches: [Sketch]) -> [[Int]] {
   sketches.map(a => sketches.map(b => estimate_between(a, b)))

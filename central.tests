@@ -1,3 +1,4 @@
+import random
 import ./helpers { Key, sketch_of, small, true_gap }
 
 fn with_bolts(quantities: [Int]) -> List<Sketch> {
@@ -78,3 +79,21 @@ test "a stray isn't chosen over two replicas that agree when a fourth was wiped"
 expect most_central(with_bolts([100, 200, 200, 0])) == 1
 expect most_central(with_bolts([0, 0, 100, 200, 300])) == 2
 expect most_central(with_bolts([900, 5, 5, 900])) == 0
+
+test "a tally that half of the sketches share is chosen, in any order" (
+  shared: List<(Key, Int)>,
+  changes: [List<(Key, Int)>; 3],
+  seed: u64,
+) {
+  others = changes[..each(1, 2, 3)].map(change => shared + change)
+  var tallies = others + List.filled(others.size, shared), rng = random.new(seed)
+  rng.shuffle(edit tallies)
+
+  sketches = tallies.map(tally => sketch_of(tally, Settings { ..small, seed }))
+  chosen = most_central(sketches) else panic("there are sketches")
+  if others.all(other => true_gap(other, others[0]) == 0) {
+    expect chosen == 0
+  } else {
+    expect chosen == tallies.find_where(tally => true_gap(tally, shared) == 0)
+  }
+}

@@ -345,6 +345,22 @@ pub proof fn a_majority_is_most_central(sketches: [Sketch], shared: Sketch) {
   }
 }
 
+// Half is enough, unless the other half agree on another tally.
+pub proof fn half_are_most_central(sketches: [Sketch], shared: Sketch) {
+  require sketches.size <= Size.max_items()
+  require 2 * sharers(sketches, shared) >= sketches.size
+  claim if most_central(sketches) returns some(chosen) {
+    sketches[chosen].rows() == shared.rows()
+      or 2 * sharers(sketches, sketches[chosen]) >= sketches.size
+  }
+}
+
+pub proof fn of_two_halves_the_first_is_most_central(sketches: [Sketch], a: Sketch, b: Sketch) {
+  require sketches.size <= Size.max_items(), a.rows() != b.rows()
+  require 2 * sharers(sketches, a) == sketches.size, 2 * sharers(sketches, b) == sketches.size
+  claim if most_central(sketches) returns some(chosen) { chosen == 0 }
+}
+
 // Makes a history's calls.
 fn History.replay(self, settings: Settings) -> Sketch fails Mismatch | TooLarge | Unreadable {
   claim if @fits(settings) { succeeds }
