@@ -22,6 +22,7 @@
 14. A copy has the counters that a sketch started with its settings would have, and has used as much of its 10^22, in each group if it's grouped. So it gives the same distances, splits and lists. A copy with a sketch's own settings is equal to it.
 15. A copy needs the same seed and no more rows. With no room, it may have any longest key. With room, it needs the same longest key, no more room, and a `room / 3 + 16` (rounded down) that divides the original's. Any other settings are a mismatch, which gives the sketch's settings and then the wanted ones.
 16. A sketch's JSON comes through a tool that reads numbers as 64-bit floats as the same sketch, whatever its seed.
+17. A tally that at least half of the sketches share is always chosen as most central. If two each have half, the first sketch is.
 
 ## Other rules
 - There's no defense against people who choose keys. With the default seed, a million of "kflabnndjmjkfelo" and a million of "aeianlclngobkcka" are at a distance of exactly 0.
@@ -38,5 +39,5 @@
 - A grouped sketch with more than 2^20 rows, with room, or with a longest key other than 64 starts with an empty group "", so that it can be sent before it has any updates.
 - A grouped copy has all of its original's groups, even an empty "" that its own settings wouldn't have started with.
 - A copy with less room adds cells together. If a forged or damaged sketch's cells add up to more than a real one's could, that copy is a mismatch too.
-- The most central sketch is the one with the least total distance to the others, once each estimate is lowered to the shortest way round through other sketches. So a tally that more than half of them share is always chosen. A tie goes to the first, and no sketches give none.
+- The most central sketch is the one with the least total distance to the others, once each estimate is lowered to the shortest way round through other sketches. A tie goes to the one that the most sketches are at a distance of zero from, and then to the first. No sketches give none.
 - A confidence that isn't strictly between 0 and 1, fewer than 64 rows, a negative room or longest key, or settings that need over 2^56 counters is the caller's mistake, and panics.

@@ -37,7 +37,7 @@ demo/main.stet shows groups, rescaling and the most central sketch too. Build it
 | `a.merge(b)` | Adds one tally to another, so that shards or cores can each keep a sketch. |
 | `a.scaled(factor)` | Multiplies every quantity by a whole number. For 1.5 times `a` against `b`, compare `a.scaled(3)` with `b.scaled(2)`, which gives twice that gap. |
 | `a.shrunk(settings)` | Returns a copy with smaller settings, and leaves `a` as it is. See "Sending a smaller copy". |
-| `most_central(sketches)` | Returns the position of the one with the least total distance to the others, by its estimates. Its time grows with the cube of their number. |
+| `most_central(sketches)` | Returns the position of the one with the least total distance to the others, by its estimates. A tie goes to the one that the most sketches are at zero from, and then to the first. Its time grows with the cube of their number. |
 | `try_decode<T>(saved)` | Reads a sketch, or any value that holds some, from bytes that any release wrote. `try_decode_at` reads one value among several. See "Saving and sending". |
 | `GroupedSketch(settings)` | Keeps a sketch for each group, where "tools/saw" is in the group "tools". Its keys are text. It has `add`, `merge`, `scaled`, `shrunk` and `differing_keys`, and `whole()` gives the plain sketch of all its keys. Each group costs as much as a whole sketch, which is 16 KB of memory by default, so keep them few. |
 | `a.split(b, confidence)` | Lists the groups that differ, each with its distance, largest first. Each is estimated by itself, so they only roughly add up to the whole estimate, and the confidence is that of each range alone. |
@@ -54,6 +54,8 @@ The error is a share of the gap, however large the tallies are.
 | 4,096 | ±6% | 33 KB | 8 µs |
 
 The times are for one core of a server, and the sizes for three million keys. The confidence is over the choice of seed. So comparing the same tallies again repeats the same error, and a second opinion needs another seed.
+
+A tally that at least half of the sketches share is always the most central, and if two each have half, the first sketch is. With fewer that agree, **one far-off tally can hide small differences among the others**, since the error in the distances to it is larger than they are. So with one good replica, one stray and one that was wiped, either of the first two may be chosen. Before you restore from the choice, look at the distances.
 
 Someone who knows the seed can find, in seconds, two keys that a sketch can't tell apart, and then move any quantity between them at a distance of zero. So if others choose your keys, use a random seed, and keep it and the sketches from them.
 
@@ -176,7 +178,8 @@ Distances:
 - The estimate is the median of the rows' differences, or the higher of the middle two, rounded to a whole number. The range holds the estimate, and leaves out as many rows at one end as at the other. If any row differs, both are at least 1.
 - A comparison is undecided exactly when the range includes the tolerance, and is above exactly when the whole range is.
 - `split` lists just the groups whose rows differ, once each, largest first and then by name. Each has the distance between its own rows.
-- `most_central` returns the first sketch with the least total distance to the others. The distance that it uses is the estimate, or the shortest way round through other sketches if that's less. If more than half of the sketches have the same rows, it returns one of those.
+- `most_central` returns a sketch with the least total distance to the others. Of those, it's one whose rows the most sketches have, and then the first. The distance that it uses is the estimate, or the shortest way round through other sketches if that's less.
+- If at least half of the sketches have the same rows, `most_central` returns one of those, unless the other half also agree. Then it returns the first sketch.
 - For the same tallies, the room and the longest key change no distance between plain sketches, nor which updates fit.
 
 Lists of keys:

@@ -5,20 +5,24 @@ part of tallygap
 type Estimate = i128 where 0 <= it <= max_distance
 
 // Returns the position of the sketch whose estimated distances to the others add up to the least,
-// once each is lowered to the shortest way round through other sketches. That's the first of any
-// that tie, and none if there are no sketches.
+// once each is lowered to the shortest way round through other sketches. Of any that tie, it's the
+// one that the most sketches are at zero from, and then the first. It's none if there are none.
 pub fn most_central(sketches: [Sketch]) -> Int? fails Mismatch {
   claim never panics
   claim fails == sketches.any(sketch => sketch.settings != sketches[0].settings)
   claim if succeeds { (result is none) == sketches.is_empty() }
   claim if succeeds and result is some(position) { 0 <= position < sketches.size }
 
-  // No sketch has a lower total, and none before it has the same.
+  // No sketch has a lower total. Of those with the same, none has more sharers, and none before it
+  // has as many.
   spec direct = estimates_among(sketches)
   claim if succeeds and result is some(position) {
     every other in 0..sketches.size {
+      lead = sharers(sketches, sketches[position]) - sharers(sketches, sketches[other])
       total_from(direct, position) <= total_from(direct, other)
-        and (position <= other or total_from(direct, position) < total_from(direct, other))
+        and (total_from(direct, position) < total_from(direct, other)
+          or lead > 0
+          or (lead == 0 and position <= other))
     }
   }
 
@@ -28,8 +32,17 @@ pub fn most_central(sketches: [Sketch]) -> Int? fails Mismatch {
   prove every from in 0..sketches.size { estimates[from] == direct[from] }
   take_shortcuts(edit estimates)
   prove every from in 0..sketches.size { estimates[from].sum() == total_from(direct, from) }
+  prove every from in 0..sketches.size {
+    estimates[from].count(estimate => estimate == 0) == sharers(sketches, sketches[from])
+  } by {
+    prove every to in 0..sketches.size {
+      (estimates[from][to] == 0) == (sketches[to].rows() == sketches[from].rows())
+    } by {
+      shortest_is_zero_for_equals(sketches, from, to, sketches.size)
+    }
+  }
 
-  estimates.find_min_by(row => total_of(row))
+  estimates.find_min_by(row => (total_of(row), -row.count(estimate => estimate == 0)))
 }
 
 // How many of the sketches are at a distance of zero from this one.

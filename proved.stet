@@ -341,7 +341,7 @@ pub proof fn a_majority_is_most_central(sketches: [Sketch], shared: Sketch) {
   if most_central(sketches) returns some(chosen)
       and sketches[chosen].rows() != shared.rows()
       and sketches.find_where(sketch => sketch.rows() == shared.rows()) is some(member) {
-    a_stray_has_a_higher_total(sketches, member, chosen)
+    a_stray_has_no_lower_total(sketches, member, chosen)
   }
 }
 
@@ -353,12 +353,27 @@ pub proof fn half_are_most_central(sketches: [Sketch], shared: Sketch) {
     sketches[chosen].rows() == shared.rows()
       or 2 * sharers(sketches, sketches[chosen]) >= sketches.size
   }
+
+  if most_central(sketches) returns some(chosen)
+      and sketches[chosen].rows() != shared.rows()
+      and sketches.find_where(sketch => sketch.rows() == shared.rows()) is some(member) {
+    a_stray_has_no_lower_total(sketches, member, chosen)
+  }
 }
 
 pub proof fn of_two_halves_the_first_is_most_central(sketches: [Sketch], a: Sketch, b: Sketch) {
   require sketches.size <= Size.max_items(), a.rows() != b.rows()
   require 2 * sharers(sketches, a) == sketches.size, 2 * sharers(sketches, b) == sketches.size
   claim if most_central(sketches) returns some(chosen) { chosen == 0 }
+
+  if most_central(sketches) returns some(chosen) {
+    two_halves_leave_no_other(sketches, a, b)
+    if sketches[chosen].rows() == sketches[0].rows() {
+      sharers_have_the_same_total(sketches, 0, chosen)
+    } else {
+      a_stray_has_no_lower_total(sketches, 0, chosen)
+    }
+  }
 }
 
 // Makes a history's calls.

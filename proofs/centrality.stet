@@ -95,14 +95,18 @@ proof fn no_detour_is_shorter(direct: [[Int]], from: Int, via: Int, to: Int, sto
   }
 }
 
-// Moving from a stray to the majority saves the way between them for each of the majority, and
+// Moving from a stray to a member saves the way between them for each of the member's sharers, and
 // costs at most that for each of the rest.
-proof fn a_stray_has_a_higher_total(sketches: [Sketch], member: Int, stray: Int) {
+proof fn a_stray_has_no_lower_total(sketches: [Sketch], member: Int, stray: Int) {
   require every sketch in sketches { sketch.settings == sketches[0].settings }
   require 0 <= member < sketches.size, 0 <= stray < sketches.size
   require sketches[stray].rows() != sketches[member].rows()
-  require 2 * sketches.count(sketch => sketch.rows() == sketches[member].rows()) > sketches.size
-  claim total_from(estimates_among(sketches), member) < total_from(estimates_among(sketches), stray)
+  require 2 * sharers(sketches, sketches[member]) >= sketches.size
+  claim total_from(estimates_among(sketches), member)
+    <= total_from(estimates_among(sketches), stray)
+  claim if 2 * sharers(sketches, sketches[member]) > sketches.size {
+    total_from(estimates_among(sketches), member) < total_from(estimates_among(sketches), stray)
+  }
 
   direct = estimates_among(sketches)
   count = sketches.size
@@ -122,8 +126,33 @@ proof fn a_stray_has_a_higher_total(sketches: [Sketch], member: Int, stray: Int)
     no_detour_is_shorter(direct, stray, to, member, count)
   }
 
-  prove changes.sum()
-    == between * (count - 2 * sketches.count(sketch => sketch.rows() == sketches[member].rows()))
+  prove changes.sum() == between * (count - 2 * sharers(sketches, sketches[member]))
   prove total_from(direct, member)
     <= total_from(direct, stray) + range_list(0, count).sum(to => changes[to])
+}
+
+proof fn sharers_have_the_same_total(sketches: [Sketch], a: Int, b: Int) {
+  require every sketch in sketches { sketch.settings == sketches[0].settings }
+  require 0 <= a < sketches.size, 0 <= b < sketches.size, sketches[a].rows() == sketches[b].rows()
+  claim total_from(estimates_among(sketches), a) == total_from(estimates_among(sketches), b)
+
+  direct = estimates_among(sketches)
+  count = sketches.size
+  shortest_is_zero_for_equals(sketches, a, b, count)
+  shortest_is_zero_for_equals(sketches, b, a, count)
+  prove every to in 0..count {
+    shortest(direct, a, to, count) == shortest(direct, b, to, count)
+  } by {
+    no_detour_is_shorter(direct, a, b, to, count)
+    no_detour_is_shorter(direct, b, a, to, count)
+  }
+}
+
+proof fn two_halves_leave_no_other(sketches: [Sketch], a: Sketch, b: Sketch) {
+  require a.rows() != b.rows()
+  require 2 * sharers(sketches, a) == sketches.size, 2 * sharers(sketches, b) == sketches.size
+  claim every sketch in sketches { 2 * sharers(sketches, sketch) == sketches.size }
+
+  prove sketches.count(sketch => sketch.rows() == a.rows() or sketch.rows() == b.rows())
+    == sketches.size
 }
