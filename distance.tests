@@ -90,6 +90,27 @@ expect "{Mismatch { ours: Settings { longest_key: 8 }, theirs: Settings {} }}"
   == "a sketch with 1024 rows and seed 0 and a longest key of 8 doesn't match one with "
     + "1024 rows and seed 0 and a longest key of 64"
 
+test "a mismatch says whether the seeds differ, and doesn't give them" {
+  ours = Settings { seed: 18364758544493064720, room: 10 }
+  expect refusal(ours, Settings { ..ours, rows: 2048 })
+    == "a sketch with 1024 rows doesn't match one with 2048 rows"
+  expect refusal(ours, Settings { ..ours, seed: 7 })
+    == "a sketch with 1024 rows doesn't match one with 1024 rows and another seed"
+  expect refusal(ours, Settings { seed: 7, room: 20 })
+    == "a sketch with 1024 rows and room for 10 doesn't match one with "
+      + "1024 rows and room for 20 and another seed"
+}
+
+// Returns the failure's text, and checks that it still holds both settings.
+fn refusal(ours: Settings, theirs: Settings) -> Text {
+  _ = Sketch(ours).distance(Sketch(theirs)) catch mismatch {
+    expect mismatch.ours == ours and mismatch.theirs == theirs
+    return "{mismatch}"
+  }
+
+  panic("they were compared")
+}
+
 // The differences are all in one key, spread evenly, or a few large ones among many small.
 type Shape = single | even | skewed
 
