@@ -376,6 +376,17 @@ pub proof fn of_two_halves_the_first_is_most_central(sketches: [Sketch], a: Sket
   }
 }
 
+// A seed is secret, so all that a mismatch's text may tell of two seeds is whether they differ.
+pub proof fn a_mismatch_keeps_the_seeds_secret(a: Mismatch, b: Mismatch) {
+  require are_alike_but_for_seed(a.ours, b.ours), are_alike_but_for_seed(a.theirs, b.theirs)
+  require (a.ours.seed == a.theirs.seed) == (b.ours.seed == b.theirs.seed)
+  claim "{a}" == "{b}"
+}
+
+spec fn are_alike_but_for_seed(a: Settings, b: Settings) -> Bool {
+  a.rows == b.rows and a.room == b.room and a.longest_key == b.longest_key
+}
+
 // Makes a history's calls.
 fn History.replay(self, settings: Settings) -> Sketch fails Mismatch | TooLarge | Unreadable {
   claim if @fits(settings) { succeeds }
