@@ -23,6 +23,7 @@
 15. A copy needs the same seed and no more rows. With no room, it may have any longest key. With room, it needs the same longest key, no more room, and a `room / 3 + 16` (rounded down) that divides the original's. Any other settings are a mismatch, which gives the sketch's settings and then the wanted ones.
 16. A sketch's JSON comes through a tool that reads numbers as 64-bit floats as the same sketch, whatever its seed.
 17. A tally that at least half of the sketches share is always chosen as most central. If two each have half, the first sketch is.
+18. No failure's text depends on what a seed is, only on whether two seeds differ.
 
 ## Other rules
 - There's no defense against people who choose keys. With the default seed, a million of "kflabnndjmjkfelo" and a million of "aeianlclngobkcka" are at a distance of exactly 0.

@@ -42,7 +42,7 @@ demo/main.stet shows groups, rescaling and the most central sketch too. Build it
 | `GroupedSketch(settings)` | Keeps a sketch for each group, where "tools/saw" is in the group "tools". Its keys are text. It has `add`, `merge`, `scaled`, `shrunk` and `differing_keys`, and `whole()` gives the plain sketch of all its keys. Each group costs as much as a whole sketch, which is 16 KB of memory by default, so keep them few. |
 | `a.split(b, confidence)` | Lists the groups that differ, each with its distance, largest first. Each is estimated by itself, so they only roughly add up to the whole estimate, and the confidence is that of each range alone. |
 
-Sketches with different settings fail with `Mismatch`, and no call shrinks one unasked. A sketch fails with `TooLarge` if the sizes of its updates would add up to more than 10^22.
+Sketches with different settings fail with `Mismatch`, and no call shrinks one unasked. Its `ours` and `theirs` are the two settings, seeds and all, but its text only says whether the seeds differ. A sketch fails with `TooLarge` if the sizes of its updates would add up to more than 10^22.
 
 ## Accuracy and cost
 The error is a share of the gap, however large the tallies are.
@@ -170,6 +170,7 @@ Updates and messages:
 - An update goes to its key's group and no other.
 - Every sketch, plain or grouped, reads back unchanged from its own bytes. For JSON, that's only tested.
 - `distance`, `compare`, `differing_keys`, `merge`, `split` and `most_central` refuse sketches with different settings.
+- A mismatch's text doesn't depend on what the seeds are, only on whether they differ.
 - With valid settings and a valid confidence, no call on a sketch panics or overflows, and `differing_keys` always ends. That reading a bad message never panics is only tested.
 
 Distances:

@@ -18,15 +18,18 @@ pub data Distance { estimate: i128, low: i128, high: i128 }
 // Two sketches were made with different settings, so their rows have nothing to do with each other.
 pub data Mismatch { ours: Settings, theirs: Settings }
 
+// A log or a sender may see this, so it never gives a seed.
 Mismatch is Shown {
   fn text(self) -> Text {
-    "a sketch with {describe(@ours, @theirs)} doesn't match one with {describe(@theirs, @ours)}"
+    (ours, theirs) = (describe(@ours, @theirs), describe(@theirs, @ours))
+    ending = if @ours.seed == @theirs.seed { "" } else { " and another seed" }
+    "a sketch with {ours} doesn't match one with {theirs}{ending}"
   }
 }
 
-// Gives the rows and the seed, and whichever of the other settings differ from `other`.
+// Gives the rows, and the room and the longest key if they differ from `other`'s.
 fn describe(settings: Settings, other: Settings) -> Text {
-  var text = "{settings.rows} rows and seed {settings.seed}"
+  var text = "{settings.rows} rows"
   if settings.room != other.room { text.add(" and room for {settings.room}") }
   if settings.longest_key != other.longest_key {
     text.add(" and a longest key of {settings.longest_key}")

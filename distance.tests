@@ -80,15 +80,14 @@ test "sketches with different settings aren't compared" {
 }
 
 expect "{Mismatch { ours: small, theirs: Settings { seed: 7 } }}"
-  == "a sketch with 64 rows and seed 0 doesn't match one with 1024 rows and seed 7"
+  == "a sketch with 64 rows doesn't match one with 1024 rows and another seed"
 
 expect "{Mismatch { ours: Settings { room: 10 }, theirs: Settings { room: 20 } }}"
-  == "a sketch with 1024 rows and seed 0 and room for 10 doesn't match one with "
-    + "1024 rows and seed 0 and room for 20"
+  == "a sketch with 1024 rows and room for 10 doesn't match one with 1024 rows and room for 20"
 
 expect "{Mismatch { ours: Settings { longest_key: 8 }, theirs: Settings {} }}"
-  == "a sketch with 1024 rows and seed 0 and a longest key of 8 doesn't match one with "
-    + "1024 rows and seed 0 and a longest key of 64"
+  == "a sketch with 1024 rows and a longest key of 8 doesn't match one with "
+    + "1024 rows and a longest key of 64"
 
 test "a mismatch says whether the seeds differ, and doesn't give them" {
   ours = Settings { seed: 18364758544493064720, room: 10 }
