@@ -44,6 +44,8 @@ demo/main.stet shows groups, rescaling and the most central sketch too. Build it
 
 Sketches with different settings fail with `Mismatch`, and no call shrinks one unasked. Its `ours` and `theirs` are the two settings, seeds and all, but its text only says whether the seeds differ. A sketch fails with `TooLarge` if the sizes of its updates would add up to more than 10^22.
 
+**A grouped sketch reveals its groups.** Every grouped message, with room or without, has the name of every group that ever had an update, in plain text, and the total size of that group's updates. That's so even if they've canceled out. So keep anything private, such as an e-mail address, out of the part of a key before its first slash.
+
 ## Accuracy and cost
 The error is a share of the gap, however large the tallies are.
 
@@ -152,6 +154,8 @@ Any other settings fail with a `Mismatch`, whose `ours` is the sketch's settings
 **Most lesser rooms can't be reached, and nor can a shorter longest key with room.** The table doesn't hold what such a copy would need to list keys. So to be able to come down to a room, start from one that's 48 less than a multiple of 3 × (`room / 3 + 16`). For room for 100 that's a multiple of 147, so 246, 981 or 99,912 will do, but 1,000 and 100,000 won't.
 
 A plain copy with the default settings takes under a millisecond, whatever the original's room. One with room takes about 40 ms for each 100,000 of the original's. A copy with no room can't list keys, but anyone who has it can still test a guess at the tally.
+
+**A grouped copy still reveals its groups.** Like every grouped message, it has the name of every group that ever had an update, and the total size of that group's updates. After "bob@example.com/orders" goes up by 5 and down by 5, a copy with no room still shows "bob@example.com" and 10. To send no names, send a copy of `whole()` with no room.
 
 ## How it works
 Each of a sketch's rows is the sum of every key's quantity times a whole number that's drawn, by hashing, from a Cauchy distribution. The difference between two sketches' rows is then the gap times one Cauchy number, whose median size is 1. So the median difference estimates the gap, and the differences on either side of it bound the range. This is Indyk's sketch for the L1 distance.

@@ -56,6 +56,7 @@ spec fn is_copy_of(shrunk: Sketch, original: Sketch) -> Bool {
 }
 
 // Returns a sketch of the same tally with smaller settings, by the same rules as for a plain one.
+// Even with no room, it has every group's name and the total size of its updates.
 pub fn GroupedSketch.shrunk(self, wanted: Settings) -> GroupedSketch fails Mismatch {
   claim never panics
   claim succeeds

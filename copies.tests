@@ -257,3 +257,11 @@ test "a grouped copy is used just as a sketch that was started with its settings
   shrunk.merge(other)
   expect shrunk.scaled(-3).whole() == in_groups(ours + theirs, wanted).scaled(-3).whole()
 }
+
+// README.md warns of this.
+test "a grouped copy with no room names a group whose updates canceled, but none of its keys" {
+  sketch = grouped([("bob@example.com/orders", 5), ("bob@example.com/orders", -5)])
+  message = json.encode(sketch.shrunk(Settings {}))
+  expect json.parse(message).at("groups").at("bob@example.com").at("volume").text() == "10"
+  expect not message.contains("orders")
+}
