@@ -139,7 +139,6 @@ proof fn sharers_have_the_same_total(sketches: [Sketch], a: Int, b: Int) {
   direct = estimates_among(sketches)
   count = sketches.size
   shortest_is_zero_for_equals(sketches, a, b, count)
-  shortest_is_zero_for_equals(sketches, b, a, count)
   prove every to in 0..count {
     shortest(direct, a, to, count) == shortest(direct, b, to, count)
   } by {
