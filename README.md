@@ -114,7 +114,7 @@ In JSON, a seed of 2^53 or more is in quotes, as the counters are, so a tool tha
 
 **Read bytes with this package's `try_decode`, in place of `bytes.try_decode`.** That one returns none for a list, an array or a queue of sketches that was saved before there was room, and for anything that holds one. This one reads them as they were saved, with no room and a longest key of 64. It can't help with a store's rows, which the store reads by itself.
 
-If your project has run `stet accept` on a type that holds a sketch, an upgrade may stop its build with `old-bytes` until you run the command that the error gives. For a type that holds such a list, that's `TYPE:lost`. It deletes nothing, and `try_decode` still reads the old bytes.
+If your project has run `stet accept` on a type that holds a sketch, an upgrade may stop its build with `old-bytes` until you run a command that the error gives. Choose `TYPE:same` where it's offered, since sketches are read as they were. For a type that holds such a list, it only offers `TYPE:lost`. That deletes nothing, and `try_decode` still reads the old bytes.
 
 Releases from before there was room read a sketch if it has no room and a longest key of 64, and refuse any other. They don't read a bare `Settings` that's in a record of yours, as bytes.
 

@@ -27,9 +27,12 @@ data Parent { parts_left: Size, columns: (Head, [u8])? = none }
 // past it. The copy may still be invalid, which is left for its reader to find.
 pub fn without_tables(saved: [u8], edit at: Int) -> List<u8>? {
   claim never panics
+  claim terminates
 
   var out = List<u8>(), parents: List<Parent> = [Parent { parts_left: 1 }]
   while parents.pop() is some(parent) {
+    decreases 2 * max(saved.size - at, 0) + parents.size
+
     if parent.parts_left == 0 { continue }
     parents.push(Parent { ..parent, parts_left: parent.parts_left - 1 })
     if parent.columns is some((width, names)) and parent.parts_left % width.number == 0 {
@@ -59,6 +62,7 @@ pub fn without_tables(saved: [u8], edit at: Int) -> List<u8>? {
       var input = try bytes.In.of(saved, at)
       _ = try input.skip()
       input.moved(edit at)
+      if at <= start { return none }
     }
 
     out.extend(try saved.slice(start, at))
