@@ -265,3 +265,30 @@ test "a grouped copy with no room names a group whose updates canceled, but none
   expect json.parse(message).at("groups").at("bob@example.com").at("volume").text() == "10"
   expect not message.contains("orders")
 }
+
+test "a refused copy's text gives each setting that differs, but not the seeds" {
+  sketch = Sketch(Settings { rows: 256, seed: 7, room: 10, longest_key: 8 })
+  text = {
+    _ = sketch.shrunk(defaults)
+    "it was copied"
+  } catch mismatch {
+    "{mismatch}"
+  }
+
+  expect text
+    == "a sketch with 256 rows and room for 10 and a longest key of 8 doesn't match one with "
+      + "1024 rows and room for 0 and a longest key of 64 and another seed"
+}
+
+test "a copy of a copy is the original's own copy, but fewer rooms are within its reach" {
+  original = sketch_of([(:bolts, 700)], Settings { room: 240 })
+  halved = original.shrunk(Settings { room: 48 })
+  one = Settings { room: 1 }
+  expect halved.shrunk(one) == original.shrunk(one)
+  expect halved.shrunk(one).differing_keys(Sketch(one))
+    == [KeyGap<List<u8>> { key: "bolts".bytes, amount: 700 }]
+
+  wanted = Settings { room: 24 }
+  expect original.shrunk(wanted).settings == wanted
+  expect halved.shrunk(wanted) fails Mismatch { ours: halved.settings, theirs: wanted }
+}

@@ -164,6 +164,12 @@ test "no tolerance at all catches one missing item, and is undecided for equal t
   expect stock.compare(stock, 0) == :undecided and stock.compare(stock, 1) == :below
 }
 
+test "two empty sketches are above a negative tolerance, and undecided against 0" {
+  expect Sketch().compare(Sketch(), -1) == :above
+  expect Sketch().compare(Sketch(), 0) == :undecided
+  expect Sketch().compare(Sketch(), 1) == :below
+}
+
 expect Sketch(small).compare(Sketch(), 5) fails Mismatch { .. }
 
 test "room changes no distance, verdict or most central choice" (

@@ -98,6 +98,12 @@ test "a key of the longest size is named, and one more byte is too long" {
   expect streamed([(key + [0], 3)], settings).differing_keys(streamed([(key, 3)], settings)) is none
 }
 
+test "a key's length is counted in bytes, and not in letters" {
+  (four, five) = (Settings { ..ten, longest_key: 4 }, Settings { ..ten, longest_key: 5 })
+  expect holding([("grün", 3)], four).differing_keys(Sketch(four)) is none
+  expect holding([("grün", 3)], five).differing_keys(Sketch(five)) == [gap("grün", 3)]
+}
+
 test "the largest amount is exact, and a refused update leaves it" {
   var ours = holding([("gold", Int(10).pow(18))]).scaled(10_000)
   theirs = holding([("gold", -Int(10).pow(18))]).scaled(10_000)

@@ -246,3 +246,26 @@ test "a seed is read exactly or refused" {
   impossible = ["-1", "1.5", "1e999", "null", "[7]", `""`, `"NaN"`, `"18446744073709551616"`]
   for number in rounded.list() + impossible.list() { expect seed_in(number) is none }
 }
+
+// README.md warns of this.
+test "a forged volume is accepted, and uses up the limit of a sketch that merges it" {
+  message = json.encode(Sketch()).replace(`"volume":"0"`, "\"volume\":\"{max_volume - 700}\"")
+  forged = json.try_decode<Sketch>(message) else panic("it's within the limits")
+  expect forged.volume == max_volume - 700 and forged.distance(Sketch()).estimate == 0
+
+  var sketch = sketch_of([(:bolts, 700)], Settings {})
+  sketch.merge(forged)
+  expect sketch.distance(Sketch()).estimate == 694
+  expect sketch.add("nuts", 1) fails TooLarge {}
+}
+
+test "a message that leaves out the rows or the seed has the default" {
+  (header, settings) = each<(Str, Settings)>(
+    (`{}`, Settings { rows: 1024, seed: 0 }),
+    (`{"seed":7}`, Settings { rows: 1024, seed: 7 }),
+    (`{"rows":64}`, Settings { rows: 64, seed: 0 }),
+  )
+
+  message = "\{\"settings\":{header},\"groups\":\{}}"
+  expect json.try_decode<GroupedSketch>(message) == GroupedSketch(settings)
+}

@@ -119,3 +119,20 @@ test "the most extreme sketches that can be received can be compared" {
   lowest = received(64, max_volume, 64, -limit) else panic("it's within the limits")
   expect highest.distance(lowest).estimate == 2 * limit / weights.unit
 }
+
+// README.md warns of this.
+test "updates that cancel still use up the limit, and scaling by 0 frees it" {
+  var sketch = Sketch()
+  for _ in 0..5000 {
+    sketch.add("gold", Int(10).pow(18))
+    sketch.add("gold", -Int(10).pow(18))
+  }
+
+  expect sketch.distance(Sketch()).estimate == 0
+  expect sketch.add("gold", 1) fails TooLarge {}
+  expect sketch.add("gold", 0) succeeds
+
+  var emptied = sketch.scaled(0)
+  emptied.add("bolts", 700)
+  expect emptied.distance(Sketch()) == Distance { estimate: 694, low: 604, high: 829 }
+}

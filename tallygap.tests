@@ -103,6 +103,16 @@ test "so is a list of grouped sketches" {
     == [GroupGap { group: "tools", distance: Distance { estimate: 550, low: 475, high: 610 } }]
 }
 
+test "an old list is read from among other bytes, and a position outside them stays as it was" {
+  saved = concat([[1, 2, 3], early_days, [0]])
+  var at = 3
+  expect try_decode_at<List<Sketch>>(saved, edit at) == two_days() and at == saved.size - 1
+
+  outside = each(-1, saved.size, saved.size + 1)
+  at = outside
+  expect try_decode_at<List<Sketch>>(saved, edit at) is none and at == outside
+}
+
 test "lists are written in the one form that every release can read" {
   expect bytes.encode(two_days()) == later_days
   expect bytes.encode(Site { name: "north", days: two_days() }) == later_site
