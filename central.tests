@@ -2,7 +2,7 @@ import random
 import ./helpers { Key, sketch_of, small, true_gap }
 
 fn with_bolts(quantities: [Int]) -> List<Sketch> {
-  quantities.map(quantity => sketch_of([(:bolts, quantity)], Settings {}))
+  quantities.map(quantity => sketch_of([("bolts", quantity)], Settings {}))
 }
 
 expect most_central([]) is none
@@ -39,7 +39,8 @@ test "a tally that most of the sketches share is always chosen" (
   second: List<(Key, Int)>,
 ) {
   tallies = [first, second, shared, shared, shared]
-  chosen = most_central(tallies.map(tally => sketch_of(tally))) else panic("there are sketches")
+  chosen =
+    most_central(tallies.map(tally => sketch_of(tally, small))) else panic("there are sketches")
   expect true_gap(tallies[chosen], shared) == 0
 }
 

@@ -1,7 +1,6 @@
-import ./helpers { Key, roomy, sketch_of, small }
+import ./helpers { Item, Key, RawKey, grouped_of, roomy, sketch_of, small, ten }
 
 const defaults = Settings {}
-const ten = Settings { room: 10 }
 const large = Settings { rows: 4096, room: 10 }
 
 const first_updates: List<(Key, Int)> = [(:bolts, 900), (:bolts, -200), (:washers, 50)]
@@ -59,7 +58,7 @@ test "a site that has moved to larger settings sends a copy to one that hasn't" 
 }
 
 test "another seed, more rows or more room is a mismatch that gives both settings" {
-  sketch = sketch_of([(:bolts, 7)], ten)
+  sketch = sketch_of([("bolts", 7)], ten)
   wanted = each(
     Settings { ..ten, seed: 1 },
     Settings { ..ten, rows: 2048 },
@@ -70,7 +69,7 @@ test "another seed, more rows or more room is a mismatch that gives both setting
   )
 
   expect sketch.shrunk(wanted) fails Mismatch { ours: ten, theirs: wanted }
-  expect sketch == sketch_of([(:bolts, 7)], ten)
+  expect sketch == sketch_of([("bolts", 7)], ten)
 }
 
 test "a sketch with no room can't be given any" {
@@ -78,7 +77,7 @@ test "a sketch with no room can't be given any" {
 }
 
 test "a copy with a sketch's own settings is equal to it" {
-  sketch = sketch_of([(:bolts, 7)], each(ten, defaults, Settings { longest_key: 3 }))
+  sketch = sketch_of([("bolts", 7)], each(ten, defaults, Settings { longest_key: 3 }))
   same = sketch.shrunk(sketch.settings)
   expect same == sketch and same.distance(sketch).high == 0 and same.differing_keys(sketch) == []
 }
@@ -104,7 +103,7 @@ test "a copy is the sketch that its settings would have made" (
 // cancel against the same key in a sketch that was started with the copy's settings.
 test "a copy with room can't have another longest key" {
   wanted = Settings { ..roomy, longest_key: each(0, 6, 11, 13) }
-  expect sketch_of([(:washers, 1)], roomy).shrunk(wanted) fails Mismatch {
+  expect sketch_of([("washers", 1)], roomy).shrunk(wanted) fails Mismatch {
     ours: roomy,
     theirs: wanted,
   }
@@ -115,17 +114,11 @@ const wide = Settings { rows: 70, room: 240, longest_key: 7 }
 const rooms_in_wide: List<Size> = [1, 2, 24, 25, 26, 48, 49, 50, 96, 97, 98, 240]
 
 test "a copy with less room is the sketch that its settings would have made" (
-  updates: List<(List<u8>, Int)>,
+  updates: List<(RawKey, Int)>,
   seed: u64,
 ) {
   wanted = Settings { ..wide, rows: 64, seed, room: each(2, 25, 96) }
-  var sketch = Sketch(Settings { ..wide, seed }), started = Sketch(wanted)
-  for (key, change) in updates {
-    sketch.add(key, change)
-    started.add(key, change)
-  }
-
-  expect sketch.shrunk(wanted) == started
+  expect sketch_of(updates, Settings { ..wide, seed }).shrunk(wanted) == sketch_of(updates, wanted)
 }
 
 // Far more keys than the room, of which half are too long to name.
@@ -169,25 +162,15 @@ test "a forged sketch whose cells add up to too much has no copy with less room"
 
 test "the fullest real sketch has a copy with less room" {
   wanted = Settings { ..wide, room: 1 }
-  var sketch = Sketch(wide), started = Sketch(wanted)
-  for byte in 0..100 {
-    key = List.filled(7, u8(255 - byte))
-    sketch.add(key, Int(10).pow(16))
-    started.add(key, Int(10).pow(16))
-  }
-
+  updates =
+    List.filled_by(100, byte => (RawKey { bytes: List.filled(7, u8(255 - byte)) }, Int(10).pow(16)))
+  (sketch, started) = (sketch_of(updates, wide), sketch_of(updates, wanted))
   expect sketch.scaled(10_000).shrunk(wanted) == started.scaled(10_000)
 }
 
-fn grouped(updates: [(Str, Int)], settings: Settings = ten) -> GroupedSketch {
-  var sketch = GroupedSketch(settings)
-  for (key, change) in updates { sketch.add(key, change) }
-  sketch
-}
-
 test "grouped copies are split, and their wholes are the copies of the originals' wholes" {
-  first = grouped([("tools/saw", 500), ("paint/red", 9), ("loose", 20)])
-  second = grouped([("tools/saw", 800), ("paint/red", 9)])
+  first = grouped_of([("tools/saw", 500), ("paint/red", 9), ("loose", 20)], ten)
+  second = grouped_of([("tools/saw", 800), ("paint/red", 9)], ten)
   wanted = Settings { rows: 256 }
   ours = first.shrunk(wanted)
   theirs = second.shrunk(wanted)
@@ -210,22 +193,22 @@ test "a copy of a grouped sketch with no updates can be sent, whether it had gro
 }
 
 test "a grouped sketch refuses the same settings, even if it has no groups" {
-  sketch = grouped(if each(false, true) { [("tools/saw", 1)] } else { [] }, defaults)
+  sketch = grouped_of(if each(false, true) { [("tools/saw", 1)] } else { [] }, defaults)
   wanted = each(Settings { seed: 1 }, Settings { rows: 2048 }, ten)
   expect sketch.shrunk(wanted) fails Mismatch { ours: defaults, theirs: wanted }
 }
 
 test "a grouped copy with its own settings is equal to it" {
-  sketch = grouped(if each(false, true) { [("tools/saw", 1)] } else { [] }, each(small, roomy))
+  sketch = grouped_of(if each(false, true) { [("tools/saw", 1)] } else { [] }, each(small, roomy))
   expect sketch.shrunk(sketch.settings) == sketch
 
   // This one has no group "", though a new sketch with its settings would.
-  other = grouped([("tools/saw", 1)], small).shrunk(Settings { ..small, longest_key: 8 })
+  other = grouped_of([("tools/saw", 1)], small).shrunk(Settings { ..small, longest_key: 8 })
   expect other.shrunk(other.settings) == other
 }
 
 test "each group of a copy has used as much of its limit as the original's" {
-  large_gold = grouped([("metal/gold", Int(10).pow(18)), ("paint/red", 1)])
+  large_gold = grouped_of([("metal/gold", Int(10).pow(18)), ("paint/red", 1)], ten)
   var full = large_gold.scaled(10_000).shrunk(small)
   expect full.add("metal/silver", 1) fails TooLarge {}
 
@@ -233,34 +216,24 @@ test "each group of a copy has used as much of its limit as the original's" {
   expect full.groups.get("paint")?.volume == 10_001
 }
 
-// The group of washers stands for "". Of the keys, "bolts/washers" is too long for `roomy`.
-fn in_groups(updates: [(Key, Key, Int)], settings: Settings) -> GroupedSketch {
-  var sketch = GroupedSketch(settings)
-  for (group, key, change) in updates {
-    sketch.add(if group == :washers { key.name } else { "{group.name}/{key.name}" }, change)
-  }
-
-  sketch
-}
-
 test "a grouped copy is used just as a sketch that was started with its settings" (
-  ours: List<(Key, Key, Int)>,
-  theirs: List<(Key, Key, Int)>,
+  ours: List<(Item, Int)>,
+  theirs: List<(Item, Int)>,
 ) {
   wanted = each(small, roomy, Settings { ..small, longest_key: 100 })
-  var shrunk = in_groups(ours, Settings { ..roomy, rows: 70, room: 54 }).shrunk(wanted)
-  started = in_groups(ours, wanted)
-  other = in_groups(theirs, wanted)
+  var shrunk = grouped_of(ours, Settings { ..roomy, rows: 70, room: 54 }).shrunk(wanted)
+  started = grouped_of(ours, wanted)
+  other = grouped_of(theirs, wanted)
   expect shrunk.split(other) == started.split(other)
   expect shrunk.differing_keys(other) == started.differing_keys(other)
 
   shrunk.merge(other)
-  expect shrunk.scaled(-3).whole() == in_groups(ours + theirs, wanted).scaled(-3).whole()
+  expect shrunk.scaled(-3).whole() == grouped_of(ours + theirs, wanted).scaled(-3).whole()
 }
 
 // README.md warns of this.
 test "a grouped copy with no room names a group whose updates canceled, but none of its keys" {
-  sketch = grouped([("bob@example.com/orders", 5), ("bob@example.com/orders", -5)])
+  sketch = grouped_of([("bob@example.com/orders", 5), ("bob@example.com/orders", -5)], ten)
   message = json.encode(sketch.shrunk(Settings {}))
   expect json.parse(message).at("groups").at("bob@example.com").at("volume").text() == "10"
   expect not message.contains("orders")
@@ -281,7 +254,7 @@ test "a refused copy's text gives each setting that differs, but not the seeds" 
 }
 
 test "a copy of a copy is the original's own copy, but fewer rooms are within its reach" {
-  original = sketch_of([(:bolts, 700)], Settings { room: 240 })
+  original = sketch_of([("bolts", 700)], Settings { room: 240 })
   halved = original.shrunk(Settings { room: 48 })
   one = Settings { room: 1 }
   expect halved.shrunk(one) == original.shrunk(one)

@@ -38,7 +38,7 @@ test "the distance is the same both ways, and is near the true gap" (
 test "one missing item is never rounded away" {
   for seed in 0..200 {
     settings = Settings { ..small, seed: u64(seed) }
-    expect sketch_of([(:bolts, 1)], settings).distance(Sketch(settings), 0.9999).low == 1
+    expect sketch_of([("bolts", 1)], settings).distance(Sketch(settings), 0.9999).low == 1
   }
 }
 
@@ -53,7 +53,7 @@ test "with an even number of rows, the estimate is the higher of the middle two"
 }
 
 test "a distance and a comparison are 99% sure unless they're told otherwise" {
-  (ours, theirs) = (sketch_of([(:bolts, 1_000_000)], Settings {}), Sketch())
+  (ours, theirs) = (sketch_of([("bolts", 1_000_000)], Settings {}), Sketch())
   range = ours.distance(theirs, 0.99)
   expect ours.distance(theirs) == range
   expect ours.compare(theirs, range.low - 1) == :above
@@ -148,8 +148,8 @@ test "a tolerance is undecided anywhere in the range, including its ends" {
 }
 
 test "a comparison is only decided if the gap is well away from the tolerance" {
-  ours = sketch_of([(:bolts, 700), (:nuts, 100)], Settings {})
-  theirs = sketch_of([(:bolts, 100), (:washers, 300)], Settings {})
+  ours = sketch_of([("bolts", 700), ("nuts", 100)], Settings {})
+  theirs = sketch_of([("bolts", 100), ("washers", 300)], Settings {})
   expect ours.compare(theirs, 700) == :above
   expect ours.compare(theirs, 1000) == :undecided
   expect ours.compare(theirs, 1400) == :below
@@ -159,8 +159,8 @@ test "a comparison is only decided if the gap is well away from the tolerance" {
 }
 
 test "no tolerance at all catches one missing item, and is undecided for equal tallies" {
-  stock = sketch_of([(:bolts, 1_000_000)])
-  expect stock.compare(sketch_of([(:bolts, 999_999)]), 0) == :above
+  stock = sketch_of([("bolts", 1_000_000)], small)
+  expect stock.compare(sketch_of([("bolts", 999_999)], small), 0) == :above
   expect stock.compare(stock, 0) == :undecided and stock.compare(stock, 1) == :below
 }
 
@@ -177,7 +177,8 @@ test "room changes no distance, verdict or most central choice" (
   tolerance: Int,
 ) {
   settings = each(roomy, Settings { ..roomy, longest_key: 4 })
-  (bare, spacious) = (tallies.map(t => sketch_of(t)), tallies.map(t => sketch_of(t, settings)))
+  (bare, spacious) =
+    (tallies.map(t => sketch_of(t, small)), tallies.map(t => sketch_of(t, settings)))
   expect spacious[0].volume == bare[0].volume
   expect spacious[0].distance(spacious[1]) == bare[0].distance(bare[1])
   expect spacious[0].compare(spacious[1], tolerance) == bare[0].compare(bare[1], tolerance)

@@ -1,69 +1,49 @@
-import ./helpers { roomy, small }
-
-table Item | key: Str    | group: Str {
-  saw      | "tools/saw" | "tools"
-  awl      | "tools/a/b" | "tools"
-  red      | "paint/red" | "paint"
-  loose    | "tools"     | ""
-  rooted   | "/saw"      | ""
-}
-
-fn grouped(updates: [(Item, Int)], settings: Settings = small) -> GroupedSketch {
-  var sketch = GroupedSketch(settings)
-  for (item, change) in updates { sketch.add(item.key, change) }
-  sketch
-}
-
-fn plain(updates: [(Item, Int)], settings: Settings = small) -> Sketch {
-  var sketch = Sketch(settings)
-  for (item, change) in updates { sketch.add(item.key, change) }
-  sketch
-}
+import ./helpers { Item, grouped_of, roomy, sketch_of, small }
 
 test "each group's gap is that of plain sketches of its keys, in both directions" (
   ours: List<(Item, Int)>,
   theirs: List<(Item, Int)>,
 ) {
   var expected = List<GroupGap>()
-  for group in ["", "paint", "tools"] {
-    a = plain(ours.filter(((item, _)) => item.group == group))
-    b = plain(theirs.filter(((item, _)) => item.group == group))
+  for group in ["", "grün", "paint", "tools"] {
+    a = sketch_of(ours.filter(((item, _)) => item.group == group), small)
+    b = sketch_of(theirs.filter(((item, _)) => item.group == group), small)
     if a.counters != b.counters {
       expected.push(GroupGap { group, distance: a.distance(b, 0.9) })
     }
   }
 
   expected.sort_with((a, b) => a.distance.estimate > b.distance.estimate)
-  expect grouped(ours).split(grouped(theirs), 0.9) == expected
-  expect grouped(theirs).split(grouped(ours), 0.9) == expected
+  expect grouped_of(ours, small).split(grouped_of(theirs, small), 0.9) == expected
+  expect grouped_of(theirs, small).split(grouped_of(ours, small), 0.9) == expected
 }
 
 test "a split is 99% sure unless it's told otherwise" {
-  (ours, theirs) = (grouped([(:saw, 1_000_000)], Settings {}), GroupedSketch())
+  (ours, theirs) = (grouped_of([("tools/saw", 1_000_000)], Settings {}), GroupedSketch())
   expect ours.split(theirs) == ours.split(theirs, 0.99)
   expect ours.split(theirs) != ours.split(theirs, each(0.985, 0.995))
 }
 
 test "groups with the same gap are listed by name" {
-  sketch = grouped([(:saw, 1), (:red, -1), (:loose, 1)], Settings {})
+  sketch = grouped_of([("tools/saw", 1), ("paint/red", -1), ("tools", 1)], Settings {})
   expect sketch.split(GroupedSketch()).map(gap => gap.group) == ["", "paint", "tools"]
 }
 
 test "equal tallies have no group with a gap, even if only one ever saw a group" {
-  ours = grouped([(:red, 4), (:saw, 9), (:red, -4)])
-  expect ours.split(grouped([(:saw, 9)])).is_empty()
+  ours = grouped_of([("paint/red", 4), ("tools/saw", 9), ("paint/red", -4)], small)
+  expect ours.split(grouped_of([("tools/saw", 9)], small)).is_empty()
 }
 
 test "the groups make up the whole, and merge and scale as it does" (
   first: List<(Item, Int)>,
   second: List<(Item, Int)>,
 ) {
-  var sketch = grouped(first)
-  expect sketch.whole() == plain(first)
+  var sketch = grouped_of(first, small)
+  expect sketch.whole() == sketch_of(first, small)
 
-  sketch.merge(grouped(second))
-  expect sketch == grouped(first + second)
-  expect sketch.scaled(2) == grouped(first + second + first + second)
+  sketch.merge(grouped_of(second, small))
+  expect sketch == grouped_of(first + second, small)
+  expect sketch.scaled(2) == grouped_of(first + second + first + second, small)
 }
 
 test "scaling is the same as streaming scaled updates, whatever the factor's sign" (
@@ -72,11 +52,11 @@ test "scaling is the same as streaming scaled updates, whatever the factor's sig
 ) {
   unscaled = updates.map(((item, change)) => (item, Int(change)))
   scaled = updates.map(((item, change)) => (item, Int(change) * factor))
-  expect grouped(unscaled).scaled(factor) == grouped(scaled)
+  expect grouped_of(unscaled, small).scaled(factor) == grouped_of(scaled, small)
 }
 
 test "merging a tally's negative cancels it" {
-  var sketch = grouped([(:saw, 9), (:red, -4)])
+  var sketch = grouped_of([("tools/saw", 9), ("paint/red", -4)], small)
   sketch.merge(sketch.scaled(-1))
   expect sketch.split(GroupedSketch(small)).is_empty()
 }
@@ -94,7 +74,7 @@ test "fifty thousand shops' tallies are merged one by one in a moment" {
 }
 
 test "no small change to a large tally does work for its other groups" {
-  var total = grouped([(:red, 100_000_000_000)]).scaled(100_000_000_000)
+  var total = grouped_of([("paint/red", 100_000_000_000)], small).scaled(100_000_000_000)
   for shop in 0..50_000 { total.add("shop {shop}/saw", 1) }
 
   // Copying the other groups for each of these calls would take minutes, and time out.
@@ -117,22 +97,24 @@ test "no small change to a large tally does work for its other groups" {
 }
 
 test "a call that would overfill a group, or the whole, is refused and changes nothing" {
-  full = grouped([(:saw, 1), (:red, 100_000_000_000)]).scaled(100_000_000_000)
+  full =
+    grouped_of([("tools/saw", 1), ("paint/red", 100_000_000_000)], small).scaled(100_000_000_000)
   var sketch = copy full
   expect sketch.add("paint/blue", 1) fails TooLarge {}
-  expect sketch.merge(grouped([(:loose, 1), (:saw, 1), (:red, 1)])) fails TooLarge {}
+  other = grouped_of([("tools", 1), ("tools/saw", 1), ("paint/red", 1)], small)
+  expect sketch.merge(other) fails TooLarge {}
   expect sketch == full
   expect sketch.scaled(2) fails TooLarge {}
   expect sketch.whole() fails TooLarge {}
 }
 
 test "a merge may fill a group exactly, whether or not the tally has it yet" {
-  half = grouped([(:red, 50_000_000_000)]).scaled(100_000_000_000)
+  half = grouped_of([("paint/red", 50_000_000_000)], small).scaled(100_000_000_000)
   var sketch = copy half
   sketch.merge(half)
   expect sketch == half.scaled(2)
 
-  var other = grouped([(:saw, 1)])
+  var other = grouped_of([("tools/saw", 1)], small)
   other.merge(sketch)
   expect other.groups["paint"].volume == max_volume
 }
@@ -151,19 +133,19 @@ test "different settings are refused, even with no groups" {
 }
 
 test "a grouped sketch arrives as it was sent" (updates: List<(Item, Int)>) {
-  sketch = grouped(updates)
+  sketch = grouped_of(updates, small)
   expect bytes.try_decode<GroupedSketch>(bytes.encode(sketch)) == sketch
   expect json.try_decode<GroupedSketch>(json.encode(sketch)) == sketch
 }
 
 test "a grouped sketch whose groups have other settings is refused" {
-  sent = json.encode(grouped([(:saw, 1)]))
+  sent = json.encode(grouped_of([("tools/saw", 1)], small))
   changed = sent.replace(`"seed":0},"groups"`, `"seed":1},"groups"`)
   expect changed != sent and json.try_decode<GroupedSketch>(changed) is none
 }
 
 test "a group whose name no key could give is refused" {
-  sent = grouped([(:saw, 1)])
+  sent = grouped_of([("tools/saw", 1)], small)
   expect json.try_decode<GroupedSketch>(json.encode(sent).replace("tools", "to.ls")) is not none
   expect bytes.try_decode<GroupedSketch>(bytes.encode(sent).replace("tools", "to.ls")) is not none
 
@@ -173,7 +155,7 @@ test "a group whose name no key could give is refused" {
 }
 
 test "a group that's named twice is refused, so that neither is lost" {
-  sent = grouped([(:saw, 1), (:red, 2)])
+  sent = grouped_of([("tools/saw", 1), ("paint/red", 2)], small)
   expect json.try_decode<GroupedSketch>(json.encode(sent).replace("tools", "paint")) is none
   expect bytes.try_decode<GroupedSketch>(bytes.encode(sent).replace("tools", "paint")) is none
 }
@@ -193,7 +175,7 @@ expect json.try_decode<GroupedSketch>(`{"settings":{"rows":4000000000000,"seed":
   is none
 
 test "a small group doesn't vouch for more rows than it has" {
-  groups = grouped([(:saw, 1)]).groups
+  groups = grouped_of([("tools/saw", 1)], small).groups
   sent = Forged { settings: Header { rows: 4_000_000_000_000 }, groups }
   expect json.try_decode<GroupedSketch>(json.encode(sent)) is none
   expect bytes.try_decode<GroupedSketch>(bytes.encode(sent)) is none
@@ -205,22 +187,23 @@ test "an empty tally with more than 2^20 rows still arrives" {
 }
 
 test "a grouped sketch that was cut short is refused" {
-  sent = bytes.encode(grouped([(:saw, 1), (:red, 2)]))
+  sent = bytes.encode(grouped_of([("tools/saw", 1), ("paint/red", 2)], small))
   for size in 0..sent.size { expect bytes.try_decode<GroupedSketch>(sent[..size]) is none }
 }
 
 test "a tally that was grouped, merged and rescaled is at zero from one that was just streamed" {
-  var sketch = grouped([(:saw, 5), (:red, -2), (:loose, 8)])
-  sketch.merge(grouped([(:loose, -4), (:awl, 1)]).scaled(2))
-  streamed: List<(Item, Int)> = [(:awl, -6), (:red, 6), (:saw, -15)]
-  expect sketch.scaled(-3).split(grouped(streamed)).is_empty()
-  expect sketch.whole().scaled(-3).distance(plain(streamed)).high == 0
+  var sketch = grouped_of([("tools/saw", 5), ("paint/red", -2), ("tools", 8)], small)
+  sketch.merge(grouped_of([("tools", -4), ("tools/a/b", 1)], small).scaled(2))
+  streamed = [("tools/a/b", -6), ("paint/red", 6), ("tools/saw", -15)]
+  expect sketch.scaled(-3).split(grouped_of(streamed, small)).is_empty()
+  expect sketch.whole().scaled(-3).distance(sketch_of(streamed, small)).high == 0
 }
 
 test "room changes no split, and the whole is still a plain sketch of the same updates" (
   ours: List<(Item, Int)>,
   theirs: List<(Item, Int)>,
 ) {
-  expect grouped(ours, roomy).split(grouped(theirs, roomy)) == grouped(ours).split(grouped(theirs))
-  expect grouped(ours, roomy).whole() == plain(ours, roomy)
+  expect grouped_of(ours, roomy).split(grouped_of(theirs, roomy))
+    == grouped_of(ours, small).split(grouped_of(theirs, small))
+  expect grouped_of(ours, roomy).whole() == sketch_of(ours, roomy)
 }

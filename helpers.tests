@@ -1,14 +1,64 @@
-import ./tallygap { Settings, Sketch }
-
-// With so few keys, updates often meet.
-pub type Key = bolts | nuts | washers
+import ./tallygap { GroupedSketch, Settings, Sketch }
 
 pub const small = Settings { rows: 64 }
 pub const roomy = Settings { rows: 64, room: 3, longest_key: 12 }
+pub const ten = Settings { room: 10 }
 
-pub fn sketch_of(updates: [(Key, Int)], settings: Settings = small) -> Sketch {
+// Keys for generated tallies. With so few, updates often meet.
+pub type Key = bolts | nuts | washers
+
+// The same for grouped tallies. "tools/washers" is too long for `roomy`.
+pub table Item | key: Str        | group: Str {
+  saw          | "tools/saw"     | "tools"
+  awl          | "tools/awl"     | "tools"
+  nested       | "tools/a/b"     | "tools"
+  long         | "tools/washers" | "tools"
+  red          | "paint/red"     | "paint"
+  blue         | "paint/blue"    | "paint"
+  green        | "grün/moss"     | "grün"
+  loose        | "tools"         | ""
+  nuts         | "nuts"          | ""
+  rooted       | "/saw"          | ""
+}
+
+// Any bytes at all.
+pub data RawKey { bytes: List<u8> }
+
+// An update's key may be written out as text, or be any of those.
+pub trait AsKey { key_bytes(self) -> [u8] }
+
+pub Str is AsKey {
+  fn key_bytes(self) -> [u8] { @bytes }
+}
+
+pub Text is AsKey {
+  fn key_bytes(self) -> [u8] { @bytes }
+}
+
+pub RawKey is AsKey {
+  fn key_bytes(self) -> [u8] { @bytes[..] }
+}
+
+pub Key is AsKey {
+  fn key_bytes(self) -> [u8] { @name.bytes }
+}
+
+pub Item is AsKey {
+  fn key_bytes(self) -> [u8] { @key.bytes }
+}
+
+pub fn sketch_of<K: AsKey>(updates: [(K, Int)], settings: Settings) -> Sketch {
   var sketch = Sketch(settings)
-  for (key, change) in updates { sketch.add(key.name, change) }
+  for (key, change) in updates { sketch.add(key.key_bytes(), change) }
+  sketch
+}
+
+pub fn grouped_of<K: AsKey>(updates: [(K, Int)], settings: Settings) -> GroupedSketch {
+  var sketch = GroupedSketch(settings)
+  for (key, change) in updates {
+    sketch.add(key.key_bytes().utf8() else panic("a grouped key has to be text"), change)
+  }
+
   sketch
 }
 

@@ -1,13 +1,5 @@
 import random
-import ./helpers { Key, roomy, sketch_of, small }
-
-const ten = Settings { room: 10 }
-
-fn holding(updates: [(Str, Int)], settings: Settings = ten) -> Sketch {
-  var sketch = Sketch(settings)
-  for (key, change) in updates { sketch.add(key, change) }
-  sketch
-}
+import ./helpers { AsKey, Item, Key, RawKey, grouped_of, roomy, sketch_of, small, ten }
 
 // Holds `quantity` of each key from k{first} up to k{end}, but not that one.
 fn numbered(first: Int, end: Int, quantity: Int) -> Sketch {
@@ -19,10 +11,10 @@ fn numbered(first: Int, end: Int, quantity: Int) -> Sketch {
 fn gap(key: [u8], amount: i128) -> KeyGap<List<u8>> { KeyGap { key, amount } }
 
 // The list, worked out from the whole tallies.
-fn true_list(ours: [(List<u8>, Int)], theirs: [(List<u8>, Int)]) -> List<KeyGap<List<u8>>> {
+fn true_list<K: AsKey>(ours: [(K, Int)], theirs: [(K, Int)]) -> List<KeyGap<List<u8>>> {
   var amounts = Map<List<u8>, i128>()
-  for (key, change) in ours { amounts.get_or_insert(key, 0) += change }
-  for (key, change) in theirs { amounts.get_or_insert(key, 0) -= change }
+  for (key, change) in ours { amounts.get_or_insert(key.key_bytes(), 0) += change }
+  for (key, change) in theirs { amounts.get_or_insert(key.key_bytes(), 0) -= change }
   amounts
     .map((key, amount) => gap(key, amount))
     .filter(entry => entry.amount != 0)
@@ -30,15 +22,9 @@ fn true_list(ours: [(List<u8>, Int)], theirs: [(List<u8>, Int)]) -> List<KeyGap<
     .sorted_by(entry => -entry.amount.abs())
 }
 
-fn streamed(updates: [(List<u8>, Int)], settings: Settings) -> Sketch {
-  var sketch = Sketch(settings)
-  for (key, change) in updates { sketch.add(key, change) }
-  sketch
-}
-
 test "the list has the keys that differ, and swapping changes only its signs" {
-  ours = holding([("bolts", 900), ("bolts", -200), ("washers", 50)])
-  theirs = holding([("washers", 50), ("bolts", 100), ("nuts", 400)])
+  ours = sketch_of([("bolts", 900), ("bolts", -200), ("washers", 50)], ten)
+  theirs = sketch_of([("washers", 50), ("bolts", 100), ("nuts", 400)], ten)
   expect ours.differing_keys(theirs) == [gap("bolts", 600), gap("nuts", -400)]
   expect theirs.differing_keys(ours) == [gap("bolts", -600), gap("nuts", 400)]
   expect ours.distance(theirs) == Distance { estimate: 949, low: 844, high: 1116 }
@@ -56,15 +42,13 @@ test "one key among a hundred thousand is named, and put right" {
 }
 
 test "keys are named byte for byte, and ties go by their bytes" {
-  var ours = holding([("b", 5), ("a", -5), ("", 5)])
+  var ours = sketch_of([("b", 5), ("a", -5), ("", 5)], ten)
   ours.add(['a', 0], 7)
   ours.add([255], 1)
 
   expected = [gap(['a', 0], 7), gap("", 5), gap("a", -5), gap("b", 5), gap([255], 1)]
-  for format in Format.all {
-    expect ours.sent_as(format).differing_keys(Sketch(ten)) == expected
-  }
-
+  expect bytes.try_decode<Sketch>(bytes.encode(ours))?.differing_keys(Sketch(ten)) == expected
+  expect json.try_decode<Sketch>(json.encode(ours))?.differing_keys(Sketch(ten)) == expected
   expect ours.differing_keys(Sketch(ten)) == expected
 }
 
@@ -79,34 +63,35 @@ test "too many keys can't be listed until a merge leaves few" {
 
 test "a key that's too long is only an obstacle while it differs" {
   settings = Settings { ..ten, longest_key: 8 }
-  var ours = holding([("spanner-set", 3), ("12345678", 2)], settings)
-  theirs = holding([("spanner-set", 3)], settings)
+  var ours = sketch_of([("spanner-set", 3), ("12345678", 2)], settings)
+  theirs = sketch_of([("spanner-set", 3)], settings)
   expect ours.differing_keys(theirs) == [gap("12345678", 2)]
 
   ours.add("spanner-set", 1)
   expect ours.differing_keys(theirs) is none
   expect ours.distance(theirs)
-    == holding([("spanner-set", 1), ("12345678", 2)], Settings {}).distance(Sketch())
+    == sketch_of([("spanner-set", 1), ("12345678", 2)], Settings {}).distance(Sketch())
 }
 
 test "a key of the longest size is named, and one more byte is too long" {
   longest_key = each(0, 1, 5, 6, 7, 64, 1000)
   settings = Settings { ..small, room: 1, longest_key }
-  key = List.filled(longest_key, each<u8>(0, 255))
-  expect streamed([(key, -3)], settings).differing_keys(Sketch(settings)) == [gap(key, -3)]
-  expect streamed([(key + [0], -3)], settings).differing_keys(Sketch(settings)) is none
-  expect streamed([(key + [0], 3)], settings).differing_keys(streamed([(key, 3)], settings)) is none
+  key = RawKey { bytes: List.filled(longest_key, each<u8>(0, 255)) }
+  longer = RawKey { bytes: key.bytes + [0] }
+  expect sketch_of([(key, -3)], settings).differing_keys(Sketch(settings)) == [gap(key.bytes, -3)]
+  expect sketch_of([(longer, -3)], settings).differing_keys(Sketch(settings)) is none
+  expect sketch_of([(longer, 3)], settings).differing_keys(sketch_of([(key, 3)], settings)) is none
 }
 
 test "a key's length is counted in bytes, and not in letters" {
   (four, five) = (Settings { ..ten, longest_key: 4 }, Settings { ..ten, longest_key: 5 })
-  expect holding([("grün", 3)], four).differing_keys(Sketch(four)) is none
-  expect holding([("grün", 3)], five).differing_keys(Sketch(five)) == [gap("grün", 3)]
+  expect sketch_of([("grün", 3)], four).differing_keys(Sketch(four)) is none
+  expect sketch_of([("grün", 3)], five).differing_keys(Sketch(five)) == [gap("grün", 3)]
 }
 
 test "the largest amount is exact, and a refused update leaves it" {
-  var ours = holding([("gold", Int(10).pow(18))]).scaled(10_000)
-  theirs = holding([("gold", -Int(10).pow(18))]).scaled(10_000)
+  var ours = sketch_of([("gold", Int(10).pow(18))], ten).scaled(10_000)
+  theirs = sketch_of([("gold", -Int(10).pow(18))], ten).scaled(10_000)
   expected = [gap("gold", 20_000_000_000_000_000_000_000)]
   expect ours.differing_keys(theirs) == expected
   expect ours.add("silver", 1) fails TooLarge {}
@@ -133,12 +118,12 @@ test "equal tallies give an empty list in any order, even with no room" (
 }
 
 test "any list is the true one, and there's one if the keys fit with room to spare" (
-  ours: List<(List<u8>, Int)>,
-  theirs: List<(List<u8>, Int)>,
-  shared: List<(List<u8>, Int)>,
+  ours: List<(RawKey, Int)>,
+  theirs: List<(RawKey, Int)>,
+  shared: List<(RawKey, Int)>,
 ) {
   settings = Settings { ..small, room: each(0, 1, 200), longest_key: each(3, 64) }
-  (a, b) = (streamed(ours + shared, settings), streamed(shared + theirs, settings))
+  (a, b) = (sketch_of(ours + shared, settings), sketch_of(shared + theirs, settings))
   expected = true_list(ours, theirs)
   listed = a.differing_keys(b)
   if expected.any(entry => entry.key.size > settings.longest_key) {
@@ -164,12 +149,12 @@ test "adding a list's amounts to the second sketch puts it right" (
 // slow/seeds.stet tries more rooms and many more seeds.
 test "as many keys as there's room for are listed for 999 seeds in 1,000" {
   room = each(1, 2, 10, 29, 100)
-  updates = List.filled_by(room, number => (copy "k{number}".bytes, 1))
+  updates = List.filled_by(room, number => ("k{number}", 1))
   expected = true_list(updates, [])
   var lists = 0
   for seed in 0..1000 {
     settings = Settings { ..small, seed: u64(seed), room, longest_key: 6 }
-    lists += Int(streamed(updates, settings).differing_keys(Sketch(settings)) == expected)
+    lists += Int(sketch_of(updates, settings).differing_keys(Sketch(settings)) == expected)
   }
 
   expect lists >= 999
@@ -179,8 +164,8 @@ test "around the point where the table fills up, a list is whole or missing" {
   var lists = 0
   for count in 40..90 {
     settings = Settings { ..small, room: 10, seed: u64(count) }
-    updates = List.filled_by(count, number => (copy "k{number}".bytes, number % 3 * 2 - 3))
-    if streamed(updates, settings).differing_keys(Sketch(settings)) is some(keys) {
+    updates = List.filled_by(count, number => ("k{number}", number % 3 * 2 - 3))
+    if sketch_of(updates, settings).differing_keys(Sketch(settings)) is some(keys) {
       expect keys == true_list(updates, [])
       lists += 1
     }
@@ -190,14 +175,14 @@ test "around the point where the table fills up, a list is whole or missing" {
 }
 
 test "two keys that the rows confuse are still named" {
-  ours = holding([("kflabnndjmjkfelo", 9)])
-  theirs = holding([("aeianlclngobkcka", 9)])
+  ours = sketch_of([("kflabnndjmjkfelo", 9)], ten)
+  theirs = sketch_of([("aeianlclngobkcka", 9)], ten)
   expect ours.distance(theirs).high == 0
   expect ours.differing_keys(theirs) == [gap("aeianlclngobkcka", -9), gap("kflabnndjmjkfelo", 9)]
 }
 
 test "damage to any one counter gives no list" {
-  sketch = sketch_of([(:bolts, 2), (:nuts, -1)], roomy)
+  sketch = sketch_of([("bolts", 2), ("nuts", -1)], roomy)
   for at in 0..sketch.counters.size {
     var counters = copy sketch.counters
     counters[at] += 1
@@ -206,7 +191,7 @@ test "damage to any one counter gives no list" {
 }
 
 test "a table that's at odds with its rows gives no list" {
-  rows = sketch_of([(:bolts, 2)], roomy).rows()
+  rows = sketch_of([("bolts", 2)], roomy).rows()
   other = sketch_of(each<List<(Key, Int)>>([], [(:bolts, 1)], [(:nuts, 2)]), roomy)
   forged = Sketch { ..other, volume: 2, counters: rows + other.counters[roomy.rows..] }
   expect forged.differing_keys(Sketch(roomy)) is none
@@ -214,7 +199,7 @@ test "a table that's at odds with its rows gives no list" {
 
 test "a forged key that's in only some of its cells doesn't keep the listing going" {
   // Taking it out of those leaves its opposite in the others, and taking that out puts it back.
-  sketch = sketch_of([(:bolts, 100_000_000_000)], roomy).scaled(each(1, 100_000_000_000))
+  sketch = sketch_of([("bolts", 100_000_000_000)], roomy).scaled(each(1, 100_000_000_000))
   part_size = (sketch.counters.size - roomy.rows) / 5
   var counters = copy sketch.counters
   for at in roomy.rows + each(1..5) * part_size..counters.size { counters[at] = 0 }
@@ -230,20 +215,14 @@ test "the most extreme counters give no list" (seed: u64) {
   expect forged.differing_keys(forged.scaled(each(0, -1))) is none
 }
 
-fn grouped_holding(updates: [(Str, Int)], settings: Settings = ten) -> GroupedSketch {
-  var sketch = GroupedSketch(settings)
-  for (key, change) in updates { sketch.add(key, change) }
-  sketch
-}
-
 fn named(group: Str, keys: [(Str, i128)]) -> GroupKeys {
   GroupKeys { group, keys: keys.map(((key, amount)) => KeyGap<Text> { key, amount }) }
 }
 
 test "one badly drifted group doesn't hide the others" {
-  var ours = grouped_holding([("tools/saw", 5), ("paint/red", 9), ("loose", 2)])
+  var ours = grouped_of([("tools/saw", 5), ("paint/red", 9), ("loose", 2)], ten)
   for number in 0..10_000 { ours.add("bulk/{number}", 1) }
-  theirs = grouped_holding([("tools/saw", 8), ("paint/red", 9)])
+  theirs = grouped_of([("tools/saw", 8), ("paint/red", 9)], ten)
 
   bulk = GroupKeys { group: "bulk", keys: none }
   expect ours.differing_keys(theirs)
@@ -262,13 +241,13 @@ test "each group has the full room" {
 
 test "a group's name counts toward its keys' length" {
   settings = Settings { ..ten, longest_key: 9 }
-  sketch = grouped_holding([("tools/saw", 1), ("paints/red", 1)], settings)
+  sketch = grouped_of([("tools/saw", 1), ("paints/red", 1)], settings)
   expect sketch.differing_keys(GroupedSketch(settings))
     == [GroupKeys { group: "paints", keys: none }, named("tools", [("tools/saw", 1)])]
 }
 
 test "with no room, the groups that differ are still given" {
-  ours = grouped_holding([("tools/saw", 1), ("paint/red", 4), ("paint/red", -4)], small)
+  ours = grouped_of([("tools/saw", 1), ("paint/red", 4), ("paint/red", -4)], small)
   expect ours.differing_keys(ours) == []
   expect ours.differing_keys(GroupedSketch(small)) == [GroupKeys { group: "tools", keys: none }]
 }
@@ -281,32 +260,21 @@ test "grouped sketches with different rooms are a mismatch, even with no updates
   }
 }
 
-table Shelf | prefix: Str | group: Str {
-  tools     | "tools/"    | "tools"
-  nested    | "tools/a/"  | "tools"
-  green     | "grün/"     | "grün"
-  loose     | ""          | ""
-  rooted    | "/"         | ""
-}
-
 test "each group's list is the true one, however the tallies were put together" (
-  ours: List<(Shelf, Key, i32)>,
-  theirs: List<(Shelf, Key, i32)>,
+  ours: List<(Item, i32)>,
+  theirs: List<(Item, i32)>,
 ) {
   settings = Settings { ..small, room: 100, longest_key: 16 }
   var first = GroupedSketch(settings), second = GroupedSketch(settings)
-  var updates = Map<Text, List<(List<u8>, Int)>>()
-  for (shelf, key, change) in ours {
-    first.add(shelf.prefix + key.name, change)
-    updates.get_or_insert(shelf.group, [])
-      .push((concat([shelf.prefix, key.name]), -3 * Int(change)))
+  var updates = Map<Text, List<(Item, Int)>>()
+  for (item, change) in ours {
+    first.add(item.key, change)
+    updates.get_or_insert(item.group, []).push((item, -3 * Int(change)))
   }
 
-  for (shelf, key, change) in theirs {
-    var one = GroupedSketch(settings)
-    one.add(shelf.prefix + key.name, change)
-    second.merge(one)
-    updates.get_or_insert(shelf.group, []).push((concat([shelf.prefix, key.name]), -Int(change)))
+  for (item, change) in theirs {
+    second.merge(grouped_of([(item, Int(change))], settings))
+    updates.get_or_insert(item.group, []).push((item, -Int(change)))
   }
 
   var expected = List<GroupKeys>()
@@ -316,12 +284,14 @@ test "each group's list is the true one, however the tallies were put together" 
     if not keys.is_empty() { expected.push(GroupKeys { group, keys }) }
   }
 
-  expect first.scaled(-3).sent_as(:bytes).differing_keys(second.sent_as(:json)) == expected
+  a = bytes.try_decode<GroupedSketch>(bytes.encode(first.scaled(-3))) else panic("it's a real one")
+  b = json.try_decode<GroupedSketch>(json.encode(second)) else panic("it's a real one")
+  expect a.differing_keys(b) == expected
 }
 
 test "a forged group that holds another's key, or one that isn't text, can't be listed" {
   key = each(concat(["paint/red"]), concat(["tools"]), concat(["tools/"]) + [255])
-  groups = Map<Text, Sketch>.of_pairs([("tools", streamed([(key, 1)], ten))])
+  groups = Map<Text, Sketch>.of_pairs([("tools", sketch_of([(RawKey { bytes: key }, 1)], ten))])
   expect GroupedSketch { settings: ten, groups }.differing_keys(GroupedSketch(ten))
     == [GroupKeys { group: "tools", keys: none }]
 }

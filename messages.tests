@@ -1,4 +1,4 @@
-import ./helpers { Key, Notation, roomy, sketch_of, small, through_floats }
+import ./helpers { Item, Key, Notation, grouped_of, roomy, sketch_of, small, through_floats }
 
 type Few = Int where 0 <= it <= 3
 
@@ -36,7 +36,7 @@ test "a few bytes can't ask for a large table" {
 }
 
 test "a table with too few or too many counters, or an impossible one, is refused" {
-  sketch = sketch_of([(:bolts, 1)], roomy)
+  sketch = sketch_of([("bolts", 1)], roomy)
   var message = sketch.stand_in()
   expect Sketch.from_stand_in(message) == sketch
 
@@ -82,12 +82,6 @@ fn Sketch.as_first(self) -> FirstSketch {
 fn GroupedSketch.as_first(self) -> FirstGrouped {
   groups = Map.of_pairs(@groups.map((group, sketch) => (Text(group), sketch.as_first())))
   FirstGrouped { settings: @settings.as_first(), groups }
-}
-
-fn grouped_of(updates: [(Key, Int)], settings: Settings) -> GroupedSketch {
-  var sketch = GroupedSketch(settings)
-  for (key, change) in updates { sketch.add("{key.name}/part", change) }
-  sketch
 }
 
 // Every other kind of value that bytes can hold.
@@ -144,7 +138,7 @@ fn cross_read<Today: Bytes<bytes.Anywhere> + Owned, First: Bytes<bytes.Anywhere>
 }
 
 test "sketches cross between today and the first version, inside any data" (
-  tallies: List<List<(Key, Int)>>,
+  tallies: List<List<(Item, Int)>>,
   seed: u64,
   others: List<Other>,
 ) {
@@ -159,12 +153,12 @@ test "sketches cross between today and the first version, inside any data" (
 }
 
 test "a long list that the first version saved is read" {
-  days = List.filled_by(each(23, 24, 255, 256, 365), day => sketch_of([(:bolts, day)]))
+  days = List.filled_by(each(23, 24, 255, 256, 365), day => sketch_of([("bolts", day)], small))
   cross_read(days, days.map(day => day.as_first()))
 }
 
 test "old and new lists are read one after another" {
-  days: List<Sketch> = [sketch_of([(:bolts, 1)]), sketch_of([(:nuts, 2)])]
+  days: List<Sketch> = [sketch_of([("bolts", 1)], small), sketch_of([("nuts", 2)], small)]
   saved = bytes.encode(days.map(day => day.as_first()))
   journal = saved + bytes.encode(days) + saved
 
@@ -176,7 +170,7 @@ test "old and new lists are read one after another" {
 }
 
 test "an old list is refused if it's cut short, runs on or has an impossible sketch" {
-  day = sketch_of([(:bolts, 1)]).as_first()
+  day = sketch_of([("bolts", 1)], small).as_first()
   saved = bytes.encode([day, day])
   expect try_decode<List<Sketch>>(saved) is not none
   for size in 0..saved.size { expect try_decode<List<Sketch>>(saved[..size]) is none }
@@ -203,7 +197,7 @@ fn after_tool<T: Json + Owned>(value: T, notation: Notation) -> T? {
 }
 
 test "a tool that reads floats changes no sketch, whatever its seed" (
-  updates: List<(Key, Int)>,
+  updates: List<(Item, Int)>,
   bits: Bits,
   near: Near,
   notation: Notation,
@@ -222,7 +216,7 @@ fn cross_read_json<Today: Json + Owned + Equal, First: Json + Owned + Equal>(
 }
 
 test "JSON crosses between today and the first version, whatever its seed" (
-  updates: List<(Key, Int)>,
+  updates: List<(Item, Int)>,
   bits: Bits,
   near: Near,
 ) {
@@ -253,7 +247,7 @@ test "a forged volume is accepted, and uses up the limit of a sketch that merges
   forged = json.try_decode<Sketch>(message) else panic("it's within the limits")
   expect forged.volume == max_volume - 700 and forged.distance(Sketch()).estimate == 0
 
-  var sketch = sketch_of([(:bolts, 700)], Settings {})
+  var sketch = sketch_of([("bolts", 700)], Settings {})
   sketch.merge(forged)
   expect sketch.distance(Sketch()).estimate == 694
   expect sketch.add("nuts", 1) fails TooLarge {}

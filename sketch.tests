@@ -53,14 +53,14 @@ test "merging is the same as streaming both sets of updates into one sketch" (
 }
 
 test "a merge that's refused changes nothing" {
-  full = Sketch { ..sketch_of([(:bolts, 1)]), volume: max_volume - 1 }
+  full = Sketch { ..sketch_of([("bolts", 1)], small), volume: max_volume - 1 }
   var sketch = copy full
-  expect sketch.merge(sketch_of([(:nuts, 2)])) fails TooLarge {}
+  expect sketch.merge(sketch_of([("nuts", 2)], small)) fails TooLarge {}
   theirs = Settings { ..small, seed: 1 }
-  expect sketch.merge(sketch_of([(:nuts, 1)], theirs)) fails Mismatch { ours: small, theirs }
+  expect sketch.merge(sketch_of([("nuts", 1)], theirs)) fails Mismatch { ours: small, theirs }
   expect sketch == full
 
-  sketch.merge(sketch_of([(:nuts, 1)]))
+  sketch.merge(sketch_of([("nuts", 1)], small))
   expect sketch.volume == max_volume
 }
 
@@ -72,14 +72,14 @@ test "scaling is the same as streaming scaled updates" (updates: List<(Key, i32)
 }
 
 test "tallies in pairs and in threes are equal once both are in single items" {
-  pairs = sketch_of([(:bolts, 30), (:nuts, 9)])
-  threes = sketch_of([(:nuts, 6), (:bolts, 20)])
+  pairs = sketch_of([("bolts", 30), ("nuts", 9)], small)
+  threes = sketch_of([("nuts", 6), ("bolts", 20)], small)
   expect pairs.distance(threes).estimate > 0
   expect pairs.scaled(2).distance(threes.scaled(3)).estimate == 0
 }
 
 test "scaling can fill a sketch but not overfill it, and the fullest ones can be compared" {
-  full = sketch_of([(:bolts, 100_000_000_000)], Settings {}).scaled(100_000_000_000)
+  full = sketch_of([("bolts", 100_000_000_000)], Settings {}).scaled(100_000_000_000)
   expect full.scaled(each(2, -2, Int.min_value())) fails TooLarge {}
 
   distance = full.distance(full.scaled(-1))
@@ -93,7 +93,7 @@ test "a sketch arrives as it was sent, as bytes or as JSON" (updates: List<(Key,
 }
 
 test "a sketch that was cut short is refused" {
-  sent = bytes.encode(sketch_of([(:bolts, 5)]))
+  sent = bytes.encode(sketch_of([("bolts", 5)], small))
   for size in 0..sent.size { expect bytes.try_decode<Sketch>(sent[..size]) is none }
 }
 

@@ -1,4 +1,4 @@
-import ./helpers { through_floats }
+import ./helpers { grouped_of, sketch_of, through_floats }
 
 // The files in golden/ were written by the first version of this package. Other machines may still
 // run it, so if one of these tests fails, mend the code and leave the files as they are.
@@ -9,7 +9,7 @@ const grouped_json: Str = embed "golden/grouped.json"
 
 const golden_settings = Settings { rows: 65, seed: 0xfedc_ba98_7654_3210 }
 
-const golden_updates: List<(Text, Int)> = [
+const golden_updates: List<(Str, Int)> = [
   ("tools/saw", Int.max_value()),
   ("paint/grün", -7),
   ("", 3),
@@ -21,9 +21,7 @@ fn as_written_today(first: Str) -> Text {
 }
 
 test "a sketch is made, written and read as it was in the first version" {
-  var sketch = Sketch(golden_settings)
-  for (key, change) in golden_updates { sketch.add(key, change) }
-
+  sketch = sketch_of(golden_updates, golden_settings)
   expect bytes.encode(sketch) == plain_bytes
   expect json.encode(sketch) == as_written_today(plain_json)
   expect bytes.try_decode<Sketch>(plain_bytes) == sketch
@@ -31,9 +29,7 @@ test "a sketch is made, written and read as it was in the first version" {
 }
 
 test "a grouped sketch is made, written and read as it was in the first version" {
-  var sketch = GroupedSketch(golden_settings)
-  for (key, change) in golden_updates { sketch.add(key, change) }
-
+  sketch = grouped_of(golden_updates, golden_settings)
   expect bytes.encode(sketch) == grouped_bytes
   expect json.encode(sketch) == as_written_today(grouped_json)
   expect bytes.try_decode<GroupedSketch>(grouped_bytes) == sketch
@@ -52,9 +48,7 @@ const room_bytes: [u8] = embed "golden/room.bin"
 
 test "a sketch with room is made, written and read as it was when room was added" {
   settings = Settings { ..golden_settings, room: 3, longest_key: 11 }
-  var sketch = GroupedSketch(settings)
-  for (key, change) in golden_updates { sketch.add(key, change) }
-
+  sketch = grouped_of(golden_updates, settings)
   expect bytes.encode(sketch) == room_bytes
   expect bytes.try_decode<GroupedSketch>(room_bytes) == sketch
 }
@@ -71,17 +65,14 @@ const later_grouped: [u8] = embed "golden/704dbf4/grouped_days.bin"
 data Site is Bytes { name: Text, days: List<Sketch> }
 
 fn two_days() -> List<Sketch> {
-  var first = Sketch(), second = Sketch()
-  first.add("bolts", 700)
-  second.add("bolts", 100)
-  second.add("nuts", 400)
-  [first, second]
+  [
+    sketch_of([("bolts", 700)], Settings {}),
+    sketch_of([("bolts", 100), ("nuts", 400)], Settings {}),
+  ]
 }
 
 fn two_grouped_days() -> List<GroupedSketch> {
-  var first = GroupedSketch()
-  first.add("tools/saw", 500)
-  [first, GroupedSketch()]
+  [grouped_of([("tools/saw", 500)], Settings {}), GroupedSketch()]
 }
 
 test "a list of sketches is read, whichever release saved it" {
