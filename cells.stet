@@ -9,7 +9,7 @@
 
 import siphash
 import splitmix
-import ./weights { Weight }
+import ./weights { Weight, are_within }
 
 part proofs/folding
 
@@ -84,10 +84,6 @@ pub fn Table.weight(self, key: [u8], position: Size) -> Weight {
   word(@kept_part(key), @hash(key), position % width)
 }
 
-pub spec fn are_within(counters: [i128], limit: Int) -> Bool {
-  every counter in counters { -limit <= counter <= limit }
-}
-
 // Adds `change` of a key to its cells.
 pub fn Table.add(self, edit counters: [i128], key: [u8], change: Amount) {
   proved require counters.size == @size(), are_within(counters, 1 << 126)
@@ -146,7 +142,7 @@ pub fn Table.folds_into(self, smaller: Table) -> Bool {
 // only a forged or damaged table's can.
 pub fn Table.fold(self, counters: [i128], smaller: Table, limit: i128) -> List<i128>? {
   proved require @folds_into(smaller), counters.size == @size()
-  proved require 0 <= limit <= 1 << 124, are_within(counters, limit)
+  proved require 0 <= limit <= weights.safe_limit, are_within(counters, limit)
   claim (result is not none) == @folds_within(counters, smaller, limit)
   claim if result is some(folded) {
     @is_folded(counters, smaller, folded) and are_within(folded, limit)

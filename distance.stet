@@ -15,7 +15,8 @@ const max_distance: i128 = 1 << 113
 // An estimate of a gap, and a confidence range around it that includes both of its ends.
 pub data Distance { estimate: i128, low: i128, high: i128 }
 
-// Two sketches were made with different settings, so their rows have nothing to do with each other.
+// Two sketches have different settings, so they can't be compared or merged. Or a sketch has no
+// copy with the settings that were wanted, which are then `theirs`.
 pub data Mismatch { ours: Settings, theirs: Settings }
 
 // A log or a sender may see this, so it never gives a seed.
@@ -98,7 +99,7 @@ fn check_match(ours: Settings, theirs: Settings) fails Mismatch {
 
 fn row_gaps(ours: [i128], theirs: [i128]) -> List<i128> {
   proved require ours.size == theirs.size
-  proved require weights.have_room(ours), weights.have_room(theirs)
+  proved require are_within(ours, safe_limit), are_within(theirs, safe_limit)
 
   List.filled_by(ours.size, row => (ours[row] - theirs[row]).abs())
 }

@@ -40,7 +40,7 @@ pub fn Sketch.differing_keys(self, other: Sketch) -> List<KeyGap<List<u8>>>? fai
 
 fn subtract(ours: [i128], theirs: [i128]) -> List<i128> {
   proved require ours.size == theirs.size
-  proved require weights.have_room(ours), weights.have_room(theirs)
+  proved require are_within(ours, safe_limit), are_within(theirs, safe_limit)
 
   List.filled_by(ours.size, at => ours[at] - theirs[at])
 }

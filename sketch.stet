@@ -4,7 +4,7 @@
 part of tallygap
 
 import ./cells { Table }
-import ./weights
+import ./weights { are_within, safe_limit }
 
 // With fewer rows, the highest confidences couldn't be met by any range.
 pub type Rows = Size where it >= 64

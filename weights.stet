@@ -19,23 +19,23 @@ pub const max_weight = 1 << 50
 
 pub type Weight = Int where -max_weight <= it <= max_weight
 
-// The distribution is cut into equally likely cells. Those at each end are too wide for one value
+// The distribution is cut into equally likely bands. Those at each end are too wide for one value
 // to stand for them, so they're marked, and `tail_weight` draws their weights.
-const cell_count = 4096
-const tail_cells = 16
+const band_count = 4096
+const tail_bands = 16
 const in_tail: i32 = 0
-const cells: List<i32> = List.filled_by(cell_count, cell_weight)
+const band_weights: List<i32> = List.filled_by(band_count, band_weight)
 
 // Where the tail begins: `unit` times 2 / (pi * p), for the share p = 1/128 that it has.
 const tail_start = 333_772
 
-// One random word chooses the cells of this many rows, with 16 bits for each.
+// One random word chooses the bands of this many rows, with 16 bits for each.
 const lanes = 4
 
-fn cell_weight(cell: Int) -> i32 {
-  if not (tail_cells <= cell < cell_count - tail_cells) { return in_tail }
+fn band_weight(band: Int) -> i32 {
+  if not (tail_bands <= band < band_count - tail_bands) { return in_tail }
 
-  angle = pi * ((F64(cell) + 0.5) / F64(cell_count) - 0.5)
+  angle = pi * ((F64(band) + 0.5) / F64(band_count) - 0.5)
   rounded = (F64(unit) * angle.tan()).round()
   i32(rounded.to_int(-tail_start, tail_start) else panic("only the tails go further"))
 }
@@ -54,7 +54,7 @@ inline fn random_word(fingerprint: u64, block: Size) -> u64 {
 inline fn lane_weight(word: u64, lane: Int) -> Weight {
   require 0 <= lane < lanes
 
-  listed = cells[Int((word >> (16 * lane)) % cell_count)]
+  listed = band_weights[Int((word >> (16 * lane)) % band_count)]
   if listed == in_tail { tail_weight(splitmix.mix(word +% u64(lane))) } else { listed }
 }
 
@@ -65,14 +65,16 @@ fn tail_weight(bits: u64) -> Weight {
   if bits % 2 == 0 { size } else { -size }
 }
 
-// Whether there's room in an i128 for these counters to take an update, or to be subtracted.
-pub spec fn have_room(counters: [i128]) -> Bool {
-  every counter in counters { -(1 << 124) <= counter <= 1 << 124 }
+pub spec fn are_within(counters: [i128], limit: Int) -> Bool {
+  every counter in counters { -limit <= counter <= limit }
 }
+
+// Counters within this can take an update, or be subtracted, without overflowing an i128.
+pub const safe_limit: i128 = 1 << 124
 
 // Adds `change` times the key's weight in each row to that row's counter.
 pub fn project(edit counters: [i128], fingerprint: u64, change: Int) {
-  proved require have_room(counters)
+  proved require are_within(counters, safe_limit)
   claim every row, counter in counters {
     counter == (old counters)[row] + change * weight(fingerprint, row)
   }

@@ -61,15 +61,16 @@ test "every bit of the seed counts" {
   expect fingerprint(u64(1) << each(0..64), "bolts") != fingerprint(0, "bolts")
 }
 
-test "the cells rise, mirror each other, and are never mistaken for the tail" {
-  for cell in tail_cells..cell_count - tail_cells {
-    expect cells[cell] != in_tail and cells[cell] == -cells[cell_count - 1 - cell]
-    expect cell == tail_cells or cells[cell] > cells[cell - 1]
+test "the bands rise, mirror each other, and are never mistaken for the tail" {
+  for band in tail_bands..band_count - tail_bands {
+    expect band_weights[band] != in_tail
+      and band_weights[band] == -band_weights[band_count - 1 - band]
+    expect band == tail_bands or band_weights[band] > band_weights[band - 1]
   }
 }
 
-test "the tail begins where the cells end, and reaches past a hundred billion units" {
-  expect cells[cell_count - tail_cells - 1] < tail_start
+test "the tail begins where the bands end, and reaches past a hundred billion units" {
+  expect band_weights[band_count - tail_bands - 1] < tail_start
   expect tail_weight(u64.max_value()) == -tail_start
   expect tail_weight(0) / unit > 100_000_000_000
 }
@@ -79,7 +80,7 @@ test "the weights are the ones that saved sketches were made with" {
   expect fingerprint(7, "bolts") == 0xa86a_50a8_fb91_5d7b
   expect List.filled_by(5, row => weight(fingerprint(7, "bolts"), row))
     == [4887, -3385, -1912, 2381, -8952]
-  expect cells.sum(cell => Int(cell).abs()) == 46_998_446
+  expect band_weights.sum(band => Int(band).abs()) == 46_998_446
   expect sample().sum() == 3_513_032_234
 }
 
