@@ -42,7 +42,9 @@ pub fn most_central(sketches: [Sketch]) -> Int? fails Mismatch {
     }
   }
 
-  estimates.find_min_by(row => (total_of(row), -row.count(estimate => estimate == 0)))
+  estimates.find_min_by(
+    from_one => (total_of(from_one), -from_one.count(estimate => estimate == 0))
+  )
 }
 
 // How many of the sketches are at a distance of zero from this one.
@@ -98,7 +100,7 @@ fn pairwise_estimates(sketches: [Sketch]) -> List<List<Estimate>> fails Mismatch
   proved require every sketch in sketches { sketch.settings == sketches[0].settings }
   claim succeeds
     and result.size == sketches.size
-    and every row in result { row.size == sketches.size }
+    and every from_one in result { from_one.size == sketches.size }
   claim if succeeds {
     every a in 0..sketches.size {
       every b in 0..sketches.size { result[a][b] == estimate_between(sketches[a], sketches[b]) }
@@ -140,11 +142,11 @@ fn pairwise_estimates(sketches: [Sketch]) -> List<List<Estimate>> fails Mismatch
 // Without this, the error in the estimates to one far-off sketch can outweigh the gaps among all
 // the others, and a replica that's plainly off to one side is then sometimes chosen.
 fn take_shortcuts(edit estimates: List<List<Estimate>>) {
-  proved require every row in estimates { row.size == estimates.size }
+  proved require every from_one in estimates { from_one.size == estimates.size }
 
   spec direct = old estimates
   spec count = old estimates.size
-  claim estimates.size == count and every row in estimates { row.size == count }
+  claim estimates.size == count and every from_one in estimates { from_one.size == count }
   claim every i in 0..count {
     every j in 0..count { estimates[i][j] == shortest(direct, i, j, count) }
   }

@@ -38,12 +38,12 @@ spec fn volume_in(groups: Map<Text, Sketch>, group: Str) -> Int {
   if groups.get(group) is some(sketch) { sketch.volume } else { 0 }
 }
 
-spec fn counter_in(groups: Map<Text, Sketch>, group: Str, row: Int) -> Int {
-  if groups.get(group) is some(sketch) { sketch.counters.get(row) else 0 } else { 0 }
+spec fn counter_in(groups: Map<Text, Sketch>, group: Str, at: Int) -> Int {
+  if groups.get(group) is some(sketch) { sketch.counters.get(at) else 0 } else { 0 }
 }
 
-spec fn total_counter(groups: Map<Text, Sketch>, row: Int) -> Int {
-  groups.values().sum(sketch => sketch.counters.get(row) else 0)
+spec fn total_counter(groups: Map<Text, Sketch>, at: Int) -> Int {
+  groups.values().sum(sketch => sketch.counters.get(at) else 0)
 }
 
 fn group_of(key: Str) -> Str {
@@ -67,9 +67,9 @@ pub fn GroupedSketch.add(edit self, key: Str, change: Int) fails TooLarge {
       share = if group == group_of(key) { change } else { 0 }
       @groups.has(group) == ((old @groups).has(group) or group == group_of(key))
         and volume_in(@groups, group) == volume_in(old @groups, group) + i128(share).abs()
-        and every row in 0..@settings.counter_count() {
-          counter_in(@groups, group, row)
-            == counter_in(old @groups, group, row) + share * key_weight(@settings, key, row)
+        and every at in 0..@settings.counter_count() {
+          counter_in(@groups, group, at)
+            == counter_in(old @groups, group, at) + share * key_weight(@settings, key, at)
         }
     }
   }
@@ -93,9 +93,9 @@ pub fn GroupedSketch.merge(edit self, other: GroupedSketch) fails Mismatch | Too
       @groups.has(group) == ((old @groups).has(group) or other.groups.has(group))
         and volume_in(@groups, group)
           == volume_in(old @groups, group) + volume_in(other.groups, group)
-        and every row in 0..@settings.counter_count() {
-          counter_in(@groups, group, row)
-            == counter_in(old @groups, group, row) + counter_in(other.groups, group, row)
+        and every at in 0..@settings.counter_count() {
+          counter_in(@groups, group, at)
+            == counter_in(old @groups, group, at) + counter_in(other.groups, group, at)
         }
     }
   }
@@ -124,10 +124,10 @@ pub fn GroupedSketch.merge(edit self, other: GroupedSketch) fails Mismatch | Too
     }
 
     invariant every name: Text {
-      every row in 0..@settings.counter_count() {
-        counter_in(@groups, name, row)
-          == counter_in(old @groups, name, row)
-            + if _rest.has(name) { 0 } else { counter_in(other.groups, name, row) }
+      every at in 0..@settings.counter_count() {
+        counter_in(@groups, name, at)
+          == counter_in(old @groups, name, at)
+            + if _rest.has(name) { 0 } else { counter_in(other.groups, name, at) }
       }
     }
 
@@ -144,8 +144,8 @@ pub fn GroupedSketch.scaled(self, factor: Int) -> GroupedSketch fails TooLarge {
     every group: Text {
       result.groups.has(group) == @groups.has(group)
         and volume_in(result.groups, group) == volume_in(@groups, group) * i128(factor).abs()
-        and every row in 0..@settings.counter_count() {
-          counter_in(result.groups, group, row) == counter_in(@groups, group, row) * factor
+        and every at in 0..@settings.counter_count() {
+          counter_in(result.groups, group, at) == counter_in(@groups, group, at) * factor
         }
     }
   }
@@ -154,9 +154,9 @@ pub fn GroupedSketch.scaled(self, factor: Int) -> GroupedSketch fails TooLarge {
   for group, sketch in @groups {
     // Without this, the claim above is only proved by a long search.
     invariant every name: Text {
-      every row in 0..@settings.counter_count() {
-        counter_in(groups, name, row)
-          == if _rest.has(name) { 0 } else { counter_in(@groups, name, row) * factor }
+      every at in 0..@settings.counter_count() {
+        counter_in(groups, name, at)
+          == if _rest.has(name) { 0 } else { counter_in(@groups, name, at) * factor }
       }
     }
 
@@ -173,7 +173,7 @@ pub fn GroupedSketch.whole(self) -> Sketch fails TooLarge {
   claim fails == (volume > max_volume)
   claim if succeeds { result.settings == @settings and result.volume == volume }
   claim if succeeds {
-    every row, counter in result.counters { counter == total_counter(@groups, row) }
+    every at, counter in result.counters { counter == total_counter(@groups, at) }
   }
 
   var whole = Sketch(@settings)

@@ -593,14 +593,13 @@ spec fn are_equal_tallies(ours: [Update], theirs: [Update]) -> Bool {
   every update in ours + theirs { quantity(ours, update.key) == quantity(theirs, update.key) }
 }
 
-spec fn projection(updates: [Update], settings: Settings, row: Int) -> Int {
-  updates.sum(update => update.change * key_weight(settings, update.key, row))
+spec fn projection(updates: [Update], settings: Settings, at: Int) -> Int {
+  updates.sum(update => update.change * key_weight(settings, update.key, at))
 }
 
 spec fn is_sketch_of(sketch: Sketch, updates: [Update]) -> Bool {
-  sketch.volume == volume_of(updates) and every row, counter in sketch.counters {
-    counter == projection(updates, sketch.settings, row)
-  }
+  sketch.volume == volume_of(updates)
+    and every at, counter in sketch.counters { counter == projection(updates, sketch.settings, at) }
 }
 
 spec fn is_grouped_sketch_of(sketch: GroupedSketch, updates: [Update]) -> Bool {
@@ -609,9 +608,9 @@ spec fn is_grouped_sketch_of(sketch: GroupedSketch, updates: [Update]) -> Bool {
   }
     and every group: Text {
       volume_in(sketch.groups, group) == volume_of(in_group(updates, group))
-        and every row in 0..sketch.settings.counter_count() {
-          counter_in(sketch.groups, group, row)
-            == projection(in_group(updates, group), sketch.settings, row)
+        and every at in 0..sketch.settings.counter_count() {
+          counter_in(sketch.groups, group, at)
+            == projection(in_group(updates, group), sketch.settings, at)
         }
     }
 }

@@ -40,7 +40,9 @@ TooLarge is Shown {
 }
 
 // Each counter is the sum, over all keys, of a key's quantity times its weight there. The rows come
-// first, and measure distances. Any counters after them are the table that names keys.
+// first, and measure distances. Any counters after them are the table that names keys. In this
+// package, `at` is the index of any counter, `row` of one in the rows, and `position` of one from
+// the start of the table.
 pub type Sketch {
   pub readonly settings: Settings,
   pub readonly volume: i128,  // The sum of the sizes of its updates.
@@ -73,8 +75,8 @@ pub fn Sketch.add(edit self, key: [u8], change: Int) fails TooLarge {
   }
 
   claim if succeeds {
-    every row, counter in @counters {
-      counter == (old @counters)[row] + change * key_weight(@settings, key, row)
+    every at, counter in @counters {
+      counter == (old @counters)[at] + change * key_weight(@settings, key, at)
     }
   }
 
@@ -97,14 +99,14 @@ pub fn Sketch.merge(edit self, other: Sketch) fails Mismatch | TooLarge {
   }
 
   claim if succeeds {
-    every row, counter in @counters { counter == (old @counters)[row] + other.counters[row] }
+    every at, counter in @counters { counter == (old @counters)[at] + other.counters[at] }
   }
 
   check_match(@settings, other.settings)
   volume = @volume + other.volume
   if volume > max_volume { fail TooLarge {} }
 
-  for row in 0..@counters.size { @counters[row] += other.counters[row] }
+  for at in 0..@counters.size { @counters[at] += other.counters[at] }
   @volume = volume
 }
 
@@ -118,7 +120,7 @@ pub fn Sketch.scaled(self, factor: Int) -> Sketch fails TooLarge {
   }
 
   claim if succeeds {
-    every row, counter in result.counters { counter == @counters[row] * factor }
+    every at, counter in result.counters { counter == @counters[at] * factor }
   }
 
   volume = @volume.checked_mul(i128(factor).abs()) else fail TooLarge {}
@@ -131,9 +133,10 @@ pub fn Sketch.scaled(self, factor: Int) -> Sketch fails TooLarge {
   Sketch { settings: @settings, volume, counters: @counters.map(counter => counter * factor) }
 }
 
-spec fn key_weight(settings: Settings, key: [u8], row: Int) -> Int {
-  // A proof's lists and numbers have no limits, but no real key or row is outside these.
-  if key.size > Size.max_items() or not (0 <= row < settings.counter_count()) { return 0 }
-  if row >= settings.rows { return settings.table().weight(key, row - settings.rows) }
-  weights.weight(weights.fingerprint(settings.seed, key), row)
+// What one of a key adds to the counter `at`, whether that's a row or is in the table.
+spec fn key_weight(settings: Settings, key: [u8], at: Int) -> Int {
+  // A proof's lists and numbers have no limits, but no real key or counter is outside these.
+  if key.size > Size.max_items() or not (0 <= at < settings.counter_count()) { return 0 }
+  if at >= settings.rows { return settings.table().weight(key, at - settings.rows) }
+  weights.weight(weights.fingerprint(settings.seed, key), at)
 }

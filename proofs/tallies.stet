@@ -7,10 +7,10 @@ spec fn without_key(updates: [Update], key: [u8]) -> [Update] {
 }
 
 // One key's updates add its quantity times its weight, wherever they come among the others.
-proof fn one_key_apart(updates: [Update], key: [u8], settings: Settings, row: Int) {
-  claim projection(updates, settings, row)
-    == projection(without_key(updates, key), settings, row)
-      + quantity(updates, key) * key_weight(settings, key, row)
+proof fn one_key_apart(updates: [Update], key: [u8], settings: Settings, at: Int) {
+  claim projection(updates, settings, at)
+    == projection(without_key(updates, key), settings, at)
+      + quantity(updates, key) * key_weight(settings, key, at)
 }
 
 proof fn other_keys_are_kept(updates: [Update], key: [u8], other: [u8]) {
@@ -23,15 +23,15 @@ proof fn equal_tallies_project_alike(
   ours: [Update],
   theirs: [Update],
   settings: Settings,
-  row: Int,
+  at: Int,
 ) {
   require are_equal_tallies(ours, theirs)
-  claim projection(ours, settings, row) == projection(theirs, settings, row)
+  claim projection(ours, settings, at) == projection(theirs, settings, at)
   decreases ours.size + theirs.size
 
   if (ours + theirs).first() is some(first) {
-    one_key_apart(ours, first.key, settings, row)
-    one_key_apart(theirs, first.key, settings, row)
+    one_key_apart(ours, first.key, settings, at)
+    one_key_apart(theirs, first.key, settings, at)
     our_rest = without_key(ours, first.key)
     their_rest = without_key(theirs, first.key)
     prove every update in our_rest + their_rest {
@@ -41,7 +41,7 @@ proof fn equal_tallies_project_alike(
       other_keys_are_kept(theirs, first.key, update.key)
     }
 
-    equal_tallies_project_alike(our_rest, their_rest, settings, row)
+    equal_tallies_project_alike(our_rest, their_rest, settings, at)
   }
 }
 
@@ -66,10 +66,10 @@ proof fn scaling_is_linear(updates: [Update], factor: Int, settings: Settings) {
     scaling_multiplies_volume(updates, factor)
   }
 
-  claim every row in 0..settings.counter_count() {
-    projection(times(updates, factor), settings, row) == projection(updates, settings, row) * factor
+  claim every at in 0..settings.counter_count() {
+    projection(times(updates, factor), settings, at) == projection(updates, settings, at) * factor
   } by {
-    scaling_projects(updates, factor, settings, row)
+    scaling_projects(updates, factor, settings, at)
   }
 }
 
@@ -77,9 +77,9 @@ proof fn scaling_multiplies_volume(updates: [Update], factor: Int) {
   claim volume_of(times(updates, factor)) == volume_of(updates) * factor.abs()
 }
 
-proof fn scaling_projects(updates: [Update], factor: Int, settings: Settings, row: Int) {
-  claim projection(times(updates, factor), settings, row)
-    == projection(updates, settings, row) * factor
+proof fn scaling_projects(updates: [Update], factor: Int, settings: Settings, at: Int) {
+  claim projection(times(updates, factor), settings, at)
+    == projection(updates, settings, at) * factor
 }
 
 proof fn scaling_keeps_groups(updates: [Update], factor: Int, group: [u8]) {
@@ -97,11 +97,9 @@ proof fn one_update_is_in_one_group(key: Text, change: Int, settings: Settings) 
   claim group_of(key) == group_name(key)
   claim every group: Text {
     share = if group == group_name(key) { change } else { 0 }
-    volume_of(in_group(updates, group)) == share.abs()
-      and every row in 0..settings.counter_count() {
-        projection(in_group(updates, group), settings, row)
-          == share * key_weight(settings, key, row)
-      }
+    volume_of(in_group(updates, group)) == share.abs() and every at in 0..settings.counter_count() {
+      projection(in_group(updates, group), settings, at) == share * key_weight(settings, key, at)
+    }
   }
 }
 
@@ -109,8 +107,8 @@ proof fn groups_join(first: [Update], second: [Update], settings: Settings) {
   claim every group: Text {
     (both, a, b) =
       (in_group(first + second, group), in_group(first, group), in_group(second, group))
-    volume_of(both) == volume_of(a) + volume_of(b) and every row in 0..settings.counter_count() {
-      projection(both, settings, row) == projection(a, settings, row) + projection(b, settings, row)
+    volume_of(both) == volume_of(a) + volume_of(b) and every at in 0..settings.counter_count() {
+      projection(both, settings, at) == projection(a, settings, at) + projection(b, settings, at)
     }
   }
 }
@@ -119,8 +117,8 @@ proof fn groups_scale(updates: [Update], factor: Int, settings: Settings) {
   claim every group: Text {
     (scaled, part) = (in_group(times(updates, factor), group), in_group(updates, group))
     volume_of(scaled) == volume_of(part) * factor.abs()
-      and every row in 0..settings.counter_count() {
-        projection(scaled, settings, row) == projection(part, settings, row) * factor
+      and every at in 0..settings.counter_count() {
+        projection(scaled, settings, at) == projection(part, settings, at) * factor
       }
   } by {
     scaling_keeps_groups(updates, factor, group)
@@ -151,10 +149,10 @@ proof fn sum_in_groups(
 proof fn groups_make_the_whole(sketch: GroupedSketch, updates: [Update]) {
   require is_grouped_sketch_of(sketch, updates)
   claim sketch.groups.values().sum(part => part.volume) == volume_of(updates)
-  claim every row in 0..sketch.settings.counter_count() {
-    total_counter(sketch.groups, row) == projection(updates, sketch.settings, row)
+  claim every at in 0..sketch.settings.counter_count() {
+    total_counter(sketch.groups, at) == projection(updates, sketch.settings, at)
   } by {
-    groups_make_the_row(sketch, updates, row)
+    groups_make_the_counter(sketch, updates, at)
   }
 
   entries = sketch.groups.entry_list()
@@ -166,19 +164,18 @@ proof fn groups_make_the_whole(sketch: GroupedSketch, updates: [Update]) {
   sum_in_groups(updates, entries, update => update.change.abs())
 }
 
-proof fn groups_make_the_row(sketch: GroupedSketch, updates: [Update], row: Int) {
-  require is_grouped_sketch_of(sketch, updates), 0 <= row < sketch.settings.counter_count()
-  claim total_counter(sketch.groups, row) == projection(updates, sketch.settings, row)
+proof fn groups_make_the_counter(sketch: GroupedSketch, updates: [Update], at: Int) {
+  require is_grouped_sketch_of(sketch, updates), 0 <= at < sketch.settings.counter_count()
+  claim total_counter(sketch.groups, at) == projection(updates, sketch.settings, at)
 
   entries = sketch.groups.entry_list()
   settings = sketch.settings
   prove every update in updates { entries.any(entry => entry.key == group_name(update.key)) }
   prove every entry in entries {
-    (entry.value.counters.get(row) else 0)
-      == projection(in_group(updates, entry.key), settings, row)
+    (entry.value.counters.get(at) else 0) == projection(in_group(updates, entry.key), settings, at)
   }
 
-  prove total_counter(sketch.groups, row)
-    == entries.sum(entry => projection(in_group(updates, entry.key), settings, row))
-  sum_in_groups(updates, entries, update => update.change * key_weight(settings, update.key, row))
+  prove total_counter(sketch.groups, at)
+    == entries.sum(entry => projection(in_group(updates, entry.key), settings, at))
+  sum_in_groups(updates, entries, update => update.change * key_weight(settings, update.key, at))
 }
