@@ -200,7 +200,7 @@ Copies:
 - A sketch's own settings give an equal copy.
 - `shrunk` can't change the original, since the compiler only lets it read that.
 
-The laws that span several calls are in proved.stet, and the other claims are on the functions that they describe.
+The laws that span several calls are in laws/, by subject, and the other claims are on the functions that they describe.
 
 ## What's only tested
 - That the weights follow a Cauchy distribution, depend on all of a key and a seed, and never change.

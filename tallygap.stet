@@ -13,7 +13,19 @@ part keys
 part copies
 part central
 part messages
-part proved
+
+// The laws that span several calls are in laws/, by subject, and nothing that runs uses them.
+// They're stated in the words of laws/tallies, and many of them replay the histories of
+// laws/histories.
+part laws/tallies
+part laws/histories
+part laws/distances
+part laws/lists
+part laws/copies
+part laws/central
+part laws/sending
+
+// The lemmas that the claims and the laws use.
 part proofs/centrality
 part proofs/listing
 part proofs/shrinking
