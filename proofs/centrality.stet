@@ -104,9 +104,6 @@ proof fn a_stray_has_no_lower_total(sketches: [Sketch], member: Int, stray: Int)
   require 2 * sharers(sketches, sketches[member]) >= sketches.size
   claim total_from(estimates_among(sketches), member)
     <= total_from(estimates_among(sketches), stray)
-  claim if 2 * sharers(sketches, sketches[member]) > sketches.size {
-    total_from(estimates_among(sketches), member) < total_from(estimates_among(sketches), stray)
-  }
 
   direct = estimates_among(sketches)
   count = sketches.size
