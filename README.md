@@ -165,14 +165,14 @@ A sketch with room also has a table of cells, and adds each update, times its ke
 A copy keeps the first rows. For less room it adds cells together, since a key's cell is the remainder of its hash by the number of cells.
 
 ## What's proved
-A sketch's *counters* are its rows and its table of keys. A *real* sketch is one that was made by `add`, `merge`, `scaled`, `shrunk` and `whole`, in any order, and perhaps sent as bytes on the way. A forged or damaged one isn't real. A rule holds for those too, unless it speaks of tallies or of real sketches.
+A sketch's *counters* are its rows and its table of keys. A *real* sketch is one that was made by `add`, `merge`, `scaled`, `shrunk` and `whole`, in any order, and perhaps sent on the way. A forged or damaged one isn't real. A rule holds for those too, unless it speaks of tallies or of real sketches.
 
 **The proofs don't say how near an estimate is to the true gap, or that sketches which differ get a list.** Nor do they say that a distance of zero or an empty list means equal tallies, and with chosen keys it may not. They take as given each key's weights and how many rows a range leaves out, and assume that memory doesn't run out.
 
 Updates and messages:
 - `add`, `merge`, `scaled` and `whole` are exact, for plain and grouped sketches. They're refused only for other settings or past the limit of 10^22, and then change nothing.
 - An update goes to its key's group and no other.
-- Every sketch, plain or grouped, reads back unchanged from its own bytes. For JSON, that's only tested.
+- Every sketch, plain or grouped, reads back unchanged from its own bytes. It does from its JSON too, apart from one step that's only tested: how the seed's digits are put in the text and found there.
 - `distance`, `compare`, `differing_keys`, `merge`, `split` and `most_central` refuse sketches with different settings.
 - A mismatch's text doesn't depend on what the seeds are, only on whether they differ.
 - With valid settings and a valid confidence, no call on a sketch panics or overflows, and `differing_keys` always ends. That reading a bad message never panics is only tested.

@@ -71,6 +71,20 @@ pub fn true_gap(ours: [(Key, Int)], theirs: [(Key, Int)]) -> i128 {
   gap
 }
 
+// Seeds are drawn evenly by their number of bits, and often next to a power of two.
+pub type Bits = Int where 0 <= it <= 63
+pub type Near = random(u64) | under | at | over
+
+pub fn seed_of(bits: Bits, near: Near) -> u64 {
+  power = u64(1) << bits
+  match near {
+    :random(number) => power + (number *% 0x9e37_79b9_7f4a_7c15) % power
+    :under => power - 1
+    :at => power
+    :over => power + 1
+  }
+}
+
 // How a tool prints a float that's a whole number, as in 1200, 1200.0 or 1.2e3.
 pub type Notation = whole | with_point | scientific
 

@@ -1,4 +1,6 @@
-import ./helpers { Item, Key, Notation, grouped_of, roomy, sketch_of, small, through_floats }
+import ./helpers {
+  Bits, Item, Key, Near, Notation, grouped_of, roomy, seed_of, sketch_of, small, through_floats,
+}
 
 type Few = Int where 0 <= it <= 3
 
@@ -176,20 +178,6 @@ test "an old list is refused if it's cut short, runs on or has an impossible ske
   for size in 0..saved.size { expect try_decode<List<Sketch>>(saved[..size]) is none }
   expect try_decode<List<Sketch>>(saved + [0]) is none
   expect try_decode<List<Sketch>>(bytes.encode([day, FirstSketch { ..day, volume: 0 }])) is none
-}
-
-// Seeds are drawn evenly by their number of bits, and often next to a power of two.
-type Bits = Int where 0 <= it <= 63
-type Near = random(u64) | under | at | over
-
-fn seed_of(bits: Bits, near: Near) -> u64 {
-  power = u64(1) << bits
-  match near {
-    :random(number) => power + (number *% 0x9e37_79b9_7f4a_7c15) % power
-    :under => power - 1
-    :at => power
-    :over => power + 1
-  }
 }
 
 fn after_tool<T: Json + Owned>(value: T, notation: Notation) -> T? {

@@ -2,7 +2,7 @@
 
 part of tallygap
 
-// Every way to come by a Sketch, other than from JSON or from a forged or damaged message.
+// Every way to come by a Sketch, other than from a forged or damaged message.
 type History =
   | empty
   | added(History, List<u8>, Int)
@@ -10,7 +10,7 @@ type History =
   | scaled(History, Int)
   | shrunk(History, Settings)  // These are the settings that it had before.
   | whole(GroupedHistory)
-  | sent(History)
+  | sent(History, Format)
 
 // The same for a GroupedSketch.
 type GroupedHistory =
@@ -19,7 +19,7 @@ type GroupedHistory =
   | merged(GroupedHistory, GroupedHistory)
   | scaled(GroupedHistory, Int)
   | shrunk(GroupedHistory, Settings)
-  | sent(GroupedHistory)
+  | sent(GroupedHistory, Format)
 
 // The tally that a history stands for, as a list of changes with no limit on their sizes.
 spec fn History.updates(self) -> [Update] {
@@ -29,7 +29,7 @@ spec fn History.updates(self) -> [Update] {
     :merged(first, second) => first.updates() + second.updates()
     :scaled(earlier, factor) => times(earlier.updates(), factor)
     :whole(grouped) => grouped.updates()
-    :shrunk(earlier, _) | :sent(earlier) => earlier.updates()
+    :shrunk(earlier, _) | :sent(earlier, _) => earlier.updates()
   }
 }
 
@@ -39,7 +39,7 @@ spec fn GroupedHistory.updates(self) -> [Update] {
     :added(earlier, key, change) => earlier.updates() + [Update { key: key.bytes, change }]
     :merged(first, second) => first.updates() + second.updates()
     :scaled(earlier, factor) => times(earlier.updates(), factor)
-    :shrunk(earlier, _) | :sent(earlier) => earlier.updates()
+    :shrunk(earlier, _) | :sent(earlier, _) => earlier.updates()
   }
 }
 
@@ -49,7 +49,7 @@ spec fn History.fits(self, settings: Settings) -> Bool {
     :empty => true
     :added(earlier, _, _) => earlier.fits(settings)
     :merged(first, second) => first.fits(settings) and second.fits(settings)
-    :scaled(earlier, _) | :sent(earlier) => earlier.fits(settings)
+    :scaled(earlier, _) | :sent(earlier, _) => earlier.fits(settings)
     :shrunk(earlier, before) => earlier.fits(before) and is_within_reach(before, settings)
     :whole(grouped) => grouped.fits(settings)
   }
@@ -60,7 +60,7 @@ spec fn GroupedHistory.fits(self, settings: Settings) -> Bool {
     :empty => true
     :added(earlier, _, _) => earlier.fits(settings)
     :merged(first, second) => first.fits(settings) and second.fits(settings)
-    :scaled(earlier, _) | :sent(earlier) => earlier.fits(settings)
+    :scaled(earlier, _) | :sent(earlier, _) => earlier.fits(settings)
     :shrunk(earlier, before) => earlier.fits(before) and is_within_reach(before, settings)
   }
 }
@@ -100,7 +100,7 @@ fn History.replay(self, settings: Settings) -> Sketch fails Mismatch | TooLarge 
       proof groups_make_the_whole(sketch, grouped.updates())
       sketch.whole()
     }
-    :sent(earlier) => earlier.replay(settings).sent_as(:bytes)
+    :sent(earlier, format) => earlier.replay(settings).sent_as(format)
   }
 }
 
@@ -138,6 +138,6 @@ fn GroupedHistory.replay(self, settings: Settings) -> GroupedSketch
       proof a_grouped_copy_has_the_same_tally(shrunk, original, earlier.updates())
       shrunk
     }
-    :sent(earlier) => earlier.replay(settings).sent_as(:bytes)
+    :sent(earlier, format) => earlier.replay(settings).sent_as(format)
   }
 }
