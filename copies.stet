@@ -68,7 +68,7 @@ pub fn GroupedSketch.shrunk(self, wanted: Settings) -> GroupedSketch fails Misma
 
   if not @settings.can_shrink_to(wanted) { fail Mismatch { ours: @settings, theirs: wanted } }
 
-  // The wanted settings may need a group to carry them in a message.
+  // The wanted settings may need an empty group, and `can_have_no_groups` says why.
   if @groups.is_empty() { return GroupedSketch(wanted) }
 
   var groups = Map<Text, Sketch>()

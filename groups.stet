@@ -10,16 +10,6 @@ pub type GroupedSketch { pub readonly settings: Settings, groups: Map<Text, Sket
   claim every group, _ in @groups { not group.has('/') }
   claim @groups.size > 0 or can_have_no_groups(@settings)
 
-// A group has a counter for each row, so a message with one is as long as the sketch that it
-// describes. A few bytes with none could ask for any amount of memory, were it not for this limit,
-// which is 16 MiB of counters.
-const max_rows_without_groups = 1 << 20
-
-// Whether a message can do without a group, which is also what carries the room and longest key.
-fn can_have_no_groups(settings: Settings) -> Bool {
-  settings.rows <= max_rows_without_groups and fits_header(settings)
-}
-
 pub data GroupGap { group: Text, distance: Distance }
 
 // Returns the sketch of an empty tally.
@@ -28,6 +18,7 @@ pub fn GroupedSketch.new(settings: Settings = Settings {}) -> GroupedSketch {
   claim result.settings == settings
   claim every _, sketch in result.groups { sketch.volume == 0 }
 
+  // `can_have_no_groups` says why some settings need an empty group.
   var groups = Map<Text, Sketch>()
   if not can_have_no_groups(settings) { groups[""] = Sketch(settings) }
   GroupedSketch { settings, groups }

@@ -3,36 +3,18 @@
 // Releases from before there was room refuse bytes that have a field they don't know, so a message
 // still has just their fields. Unless the room and the longest key are the defaults, they follow a
 // sketch's counters. Those releases refuse such a sketch for its size, and so never misread one.
+//
+// A project that saves sketches records this code, and all that it calls. Any change to it, even to
+// a private or local name, stops that project's next release until it runs `stet accept`. Comments,
+// a function's claims and moves between parts are free. To check an edit, see that `stet accept`
+// finds nothing new in this package.
 
 part of tallygap
 
 import bytes { Bytes }
-import format
 import json { Json }
-import ./old_lists
 
-// Reads a sketch, or any value that holds some, from bytes that any release wrote. Use this in
-// place of `bytes.try_decode`, which refuses a list of sketches from before there was room.
-pub fn try_decode<T: Bytes<bytes.Anywhere> + Owned>(saved: [u8]) -> T? {
-  if bytes.try_decode<T>(saved) is some(value) { return value }
-
-  var end = 0
-  as_lists = try old_lists.without_tables(saved, edit end)
-  if end == saved.size { bytes.try_decode<T>(as_lists) } else { none }
-}
-
-// The same for one value among several. If it's read, this moves `at` past it.
-pub fn try_decode_at<T: Bytes<bytes.Anywhere> + Owned>(saved: [u8], edit at: Int) -> T? {
-  var end = at
-  value = bytes.try_decode_at<T>(saved, edit end) else {
-    end = at
-    try bytes.try_decode<T>(try old_lists.without_tables(saved, edit end))
-  }
-
-  at = end
-  value
-}
-
+// The settings that the first version had.
 data Header { rows: Rows = 1024, seed: Seed = 0 }
 data Message { settings: Header, volume: i128, counters: List<i128> }
 data GroupedMessage { settings: Header, groups: Map<Text, Sketch> }
@@ -43,33 +25,11 @@ fn header_of(settings: Settings) -> Header {
 
 fn Header.settings(self) -> Settings { Settings { rows: @rows, seed: u64(@seed) } }
 
-fn fits_header(settings: Settings) -> Bool { header_of(settings).settings() == settings }
+// Whether the room and the longest key are the defaults, so that a header says all that's needed.
+fn fits_header(settings: Settings) -> Bool {
+  claim result == (settings.room == 0 and settings.longest_key == 64)
 
-// Every format but JSON writes this as a u64.
-type Seed = distinct u64
-
-// A tool that reads numbers as floats keeps those under this, and may round the rest.
-const first_inexact = 1 << 53
-
-// A seed is in quotes only if a tool could round it, since earlier releases refuse a smaller one
-// that is.
-pub Seed is Json {
-  fn put_to(self, edit out: json.Out, _: format.Levels) {
-    if self < first_inexact { out.put_uint(u64(self)) } else { out.put_text("{self}") }
-  }
-
-  fn get_from<I: format.Reader of json.In>(edit input: I, _: format.Levels) -> Seed? {
-    seed = parse_seed(try input.digits())
-    Seed(try input.read_or_unfit(seed, "must be a whole number from 0 to 2^64 - 1"))
-  }
-}
-
-// A tool may print a bare seed as a float, such as 1.2e7. A large one like that has been rounded.
-fn parse_seed(number: Str) -> u64? {
-  if number.to_u64() is some(seed) { return seed }
-  float = try number.to_float()
-  whole = try float.to_int(0, first_inexact - 1)
-  if F64(whole) == float { u64(whole) } else { none }
+  header_of(settings).settings() == settings
 }
 
 pub Sketch is Bytes, Json
@@ -108,6 +68,19 @@ pub Sketch is StandIn {
   }
 }
 
+// 16 MiB of counters.
+const max_rows_without_groups = 1 << 20
+
+// Whether a grouped sketch with these settings can be sent with no groups. If it can't, a new one
+// starts with the empty group "", which changes no distance or list. There are two reasons for
+// that:
+// - Only a group's counters carry a room or a longest key, since a header has no field for them.
+// - A group has a counter for each row, so a message with one is as long as the sketch that it
+//   describes. A few bytes with none could ask for any amount of memory.
+fn can_have_no_groups(settings: Settings) -> Bool {
+  settings.rows <= max_rows_without_groups and fits_header(settings)
+}
+
 pub GroupedSketch is Bytes, Json
 
 pub GroupedSketch is StandIn {
@@ -125,6 +98,8 @@ pub GroupedSketch is StandIn {
       }
     }
 
+    // The header has no room or longest key, so the settings come from a group if there is one.
+    // This keeps the last one's, but any would do, since they're all checked against those below.
     var settings = message.settings.settings()
     for _, sketch in message.groups { settings = sketch.settings }
 

@@ -13,6 +13,8 @@ part keys
 part copies
 part central
 part messages
+part seed_json
+part releases
 
 // The laws that span several calls are in laws/, by subject, and nothing that runs uses them.
 // They're stated in the words of laws/tallies, and many of them replay the histories of
