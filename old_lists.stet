@@ -1,8 +1,9 @@
 // Lets today's reader take the lists of sketches that releases from before there was room saved.
 //
-// Bytes have two forms for a list of records (`stet doc BYTES.binary`). A table gives the fields'
-// names once, and then each record's values. An ordinary list gives each record whole. Any reader
-// of a table takes an ordinary list too, but a type that has a stand-in is only read from that.
+// Bytes have two forms for a list of records (`stet doc BYTES.binary`). A compact list gives the
+// fields' names once, and then each record's values. An ordinary list gives each record whole. Any
+// reader of a compact list takes an ordinary one too, but a type that has a stand-in is only read
+// from that.
 
 import bytes
 import format { Reader }
@@ -12,7 +13,7 @@ const kind_bits: u8 = 0b1110_0000
 const integer_kind: u8 = 0
 const list_kind: u8 = 96
 const record_kind: u8 = 128
-const table_kind: u8 = 160
+const compact_kind: u8 = 160
 const case_kind: u8 = 192
 
 const name_size = 2
@@ -20,12 +21,15 @@ const name_size = 2
 // How a value begins: its kind and a number, such as a list's size.
 data Head { spelling: [u8], number: Size } where spelling.size > 0
 
-// A value whose parts are being copied. A table has the head that counts its names, and the names.
-data Parent { parts_left: Size, columns: (Head, [u8])? = none }
+// The fields' names in a compact list, and the head that counts them.
+data Fields { count: Head, names: [u8] } where count.number > 0
 
-// Copies the value that starts at `at`, with each table in it as an ordinary list, and moves `at`
-// past it. The copy may still be invalid, which is left for its reader to find.
-pub fn without_tables(saved: [u8], edit at: Int) -> List<u8>? {
+// A value whose parts are being copied. A compact list's parts are all of its records' values.
+data Parent { parts_left: Size, fields: Fields? = none }
+
+// Copies the value that starts at `at`, with each compact list in it as an ordinary one, and moves
+// `at` past it. The copy may still be invalid, which is left for its reader to find.
+pub fn expanded(saved: [u8], edit at: Int) -> List<u8>? {
   claim never panics
   claim terminates
 
@@ -35,40 +39,58 @@ pub fn without_tables(saved: [u8], edit at: Int) -> List<u8>? {
 
     if parent.parts_left == 0 { continue }
     parents.push(Parent { ..parent, parts_left: parent.parts_left - 1 })
-    if parent.columns is some((width, names)) and parent.parts_left % width.number == 0 {
-      width.put_as(record_kind, edit out)
-      out.extend(names)
-    }
+    parent.put_record_start(edit out)
 
-    start = at
     kind = (try saved.get(at)) & kind_bits
-    if kind == table_kind {
-      rows = try read_head(saved, edit at, table_kind)
-      width = try read_head(saved, edit at, integer_kind)
-      if width.number == 0 { return none }
-      names = try read_bytes(saved, edit at, width.number * name_size)
-      parts_left = try Size.of(i128(rows.number) * width.number)
-      parents.push(Parent { parts_left, columns: (width, names) })
-      rows.put_as(list_kind, edit out)
-      continue
-    }
-
-    if kind == list_kind or kind == record_kind or kind == case_kind {
-      parts_left = (try read_head(saved, edit at, kind)).number
-      name_count = if kind == record_kind { parts_left } else { Int(kind == case_kind) }
-      _ = try read_bytes(saved, edit at, name_count * name_size)
-      parents.push(Parent { parts_left })
+    if kind == compact_kind {
+      parents.push(try open_compact_list(saved, edit at, edit out))
+    } else if kind == list_kind or kind == record_kind or kind == case_kind {
+      parents.push(try open_parent(saved, edit at, kind, edit out))
     } else {
-      var input = try bytes.In.of(saved, at)
-      _ = try input.skip()
-      input.moved(edit at)
-      if at <= start { return none }
+      out.extend(try read_leaf(saved, edit at))
     }
-
-    out.extend(try saved.slice(start, at))
   }
 
   out
+}
+
+// If a compact list's next part is a record's first value, this writes that record's head and
+// names.
+fn Parent.put_record_start(self, edit out: List<u8>) {
+  if @fields is some(fields) and @parts_left % fields.count.number == 0 {
+    fields.count.put_as(record_kind, edit out)
+    out.extend(fields.names)
+  }
+}
+
+// Reads all that comes before a compact list's values, and writes an ordinary list's head instead.
+fn open_compact_list(saved: [u8], edit at: Int, edit out: List<u8>) -> Parent? {
+  records = try read_head(saved, edit at, compact_kind)
+  count = try read_head(saved, edit at, integer_kind)
+  if count.number == 0 { return none }
+  names = try read_bytes(saved, edit at, count.number * name_size)
+  parts_left = try Size.of(i128(records.number) * count.number)
+  records.put_as(list_kind, edit out)
+  Parent { parts_left, fields: Fields { count, names } }
+}
+
+// Copies all that comes before the parts of an ordinary list, a record or a case.
+fn open_parent(saved: [u8], edit at: Int, kind: u8, edit out: List<u8>) -> Parent? {
+  start = at
+  parts_left = (try read_head(saved, edit at, kind)).number
+  name_count = if kind == record_kind { parts_left } else { Int(kind == case_kind) }
+  _ = try read_bytes(saved, edit at, name_count * name_size)
+  out.extend(try saved.slice(start, at))
+  Parent { parts_left }
+}
+
+// Reads a value that has no parts, such as a number or a text.
+fn read_leaf(saved: [u8], edit at: Int) -> [u8]? {
+  start = at
+  var input = try bytes.In.of(saved, at)
+  _ = try input.skip()
+  input.moved(edit at)
+  if at > start { saved.slice(start, at) } else { none }
 }
 
 // A number under 24 is in the first byte. From there up, that says how many bytes follow.

@@ -2,32 +2,33 @@ import bytes { Bytes }
 
 type Part = nothing | text(Text, Int?) | packed(List<Int>) | points(List<Point>)
 data Point { x: Int, y: u64 }
-data Row is Bytes { parts: List<Part>, origin: Point }
+data Record is Bytes { parts: List<Part>, origin: Point }
 
 fn rewritten(saved: [u8]) -> List<u8>? {
   var end = 0
-  as_lists = try without_tables(saved, edit end)
+  as_lists = try expanded(saved, edit end)
   if end == saved.size { as_lists } else { none }
 }
 
-test "a table becomes the ordinary list of its records" (rows: List<Point>) {
-  saved = bytes.encode(rows.map(origin => Row { parts: [], origin }))
-  expected = bytes.encode(rows.map(origin => Box.of(Row { parts: [], origin })))
+test "a compact list becomes the ordinary list of its records" (records: List<Point>) {
+  saved = bytes.encode(records.map(origin => Record { parts: [], origin }))
+  expected = bytes.encode(records.map(origin => Box.of(Record { parts: [], origin })))
   expect rewritten(saved) == expected
 }
 
-test "the copy has the same value, and is only valid if the original is" (
-  rows: List<Row>,
+test "an expanded value reads the same, and is only valid if the original is" (
+  records: List<Record>,
   damage: List<(u16, u8)>,
 ) {
-  var saved = bytes.encode(rows)
+  var saved = bytes.encode(records)
   for (at, byte) in damage.first_items(2) { saved[Int(at) % saved.size] = byte }
 
-  expect bytes.try_decode<List<Row>>(rewritten(saved) else []) == bytes.try_decode<List<Row>>(saved)
+  expect bytes.try_decode<List<Record>>(rewritten(saved) else [])
+    == bytes.try_decode<List<Record>>(saved)
 }
 
 test "a few bytes can't ask for many records" {
-  // These are tables of 2^40 rows, with no names and with one.
+  // These are compact lists of 2^40 records, with no names and with one.
   expect rewritten([189, 0, 0, 0, 0, 0, 1, 0]) is none
   expect rewritten([189, 0, 0, 0, 0, 0, 1, 1, 7, 7, 0]) is none
 }

@@ -9,19 +9,31 @@ import ./old_lists
 pub fn try_decode<T: Bytes<bytes.Anywhere> + Owned>(saved: [u8]) -> T? {
   if bytes.try_decode<T>(saved) is some(value) { return value }
 
-  var end = 0
-  as_lists = try old_lists.without_tables(saved, edit end)
-  if end == saved.size { bytes.try_decode<T>(as_lists) } else { none }
+  var at = 0
+  try_decode_old<T>(saved, edit at, must_use_all: true)
 }
 
 // The same for one value among several. If it's read, this moves `at` past it.
 pub fn try_decode_at<T: Bytes<bytes.Anywhere> + Owned>(saved: [u8], edit at: Int) -> T? {
   var end = at
-  value = bytes.try_decode_at<T>(saved, edit end) else {
-    end = at
-    try bytes.try_decode<T>(try old_lists.without_tables(saved, edit end))
-  }
+  value = bytes.try_decode_at<T>(saved, edit end)
+    else return try_decode_old<T>(saved, edit at, must_use_all: false)
 
+  at = end
+  value
+}
+
+// What both fall back on, for a value that may hold old lists. It only moves `at` if that's read.
+fn try_decode_old<T: Bytes<bytes.Anywhere> + Owned>(
+  saved: [u8],
+  edit at: Int,
+  must_use_all: Bool,
+) -> T? {
+  var end = at
+  expanded = try old_lists.expanded(saved, edit end)
+  if must_use_all and end != saved.size { return none }
+
+  value = try bytes.try_decode<T>(expanded)
   at = end
   value
 }
