@@ -57,7 +57,7 @@ test "a site that has moved to larger settings sends a copy to one that hasn't" 
   expect received.compare(second, 3000) == :above and received.differing_keys(second) is none
 }
 
-test "another seed, more rows or more room is a mismatch that gives both settings" {
+test "a copy with another seed, more rows or more room is a mismatch that gives both settings" {
   sketch = sketch_of([("bolts", 7)], ten)
   wanted = each(
     Settings { ..ten, seed: 1 },
@@ -192,7 +192,7 @@ test "a copy of a grouped sketch with no updates can be sent, whether it had gro
   expect bytes.try_decode<GroupedSketch>(bytes.encode(sent)) == sent
 }
 
-test "a grouped sketch refuses the same settings, even if it has no groups" {
+test "a grouped copy can't have another seed, more rows or more room, even with no groups" {
   sketch = grouped_of(if each(false, true) { [("tools/saw", 1)] } else { [] }, defaults)
   wanted = each(Settings { seed: 1 }, Settings { rows: 2048 }, ten)
   expect sketch.shrunk(wanted) fails Mismatch { ours: defaults, theirs: wanted }

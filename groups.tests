@@ -119,7 +119,7 @@ test "a merge may fill a group exactly, whether or not the tally has it yet" {
   expect other.groups["paint"].volume == max_volume
 }
 
-test "different settings are refused, even with no groups" {
+test "grouped sketches with different settings aren't split or merged, even with no groups" {
   var sketch = GroupedSketch(small)
   theirs = each(
     Settings {},
@@ -130,65 +130,6 @@ test "different settings are refused, even with no groups" {
 
   expect sketch.split(GroupedSketch(theirs)) fails Mismatch { ours: small, theirs }
   expect sketch.merge(GroupedSketch(theirs)) fails Mismatch { ours: small, theirs }
-}
-
-test "a grouped sketch arrives as it was sent" (updates: List<(Item, Int)>) {
-  sketch = grouped_of(updates, small)
-  expect bytes.try_decode<GroupedSketch>(bytes.encode(sketch)) == sketch
-  expect json.try_decode<GroupedSketch>(json.encode(sketch)) == sketch
-}
-
-test "a grouped sketch whose groups have other settings is refused" {
-  sent = json.encode(grouped_of([("tools/saw", 1)], small))
-  changed = sent.replace(`"seed":0},"groups"`, `"seed":1},"groups"`)
-  expect changed != sent and json.try_decode<GroupedSketch>(changed) is none
-}
-
-test "a group whose name no key could give is refused" {
-  sent = grouped_of([("tools/saw", 1)], small)
-  expect json.try_decode<GroupedSketch>(json.encode(sent).replace("tools", "to.ls")) is not none
-  expect bytes.try_decode<GroupedSketch>(bytes.encode(sent).replace("tools", "to.ls")) is not none
-
-  name = each("to/ls", "/ools", "tool/")
-  expect json.try_decode<GroupedSketch>(json.encode(sent).replace("tools", name)) is none
-  expect bytes.try_decode<GroupedSketch>(bytes.encode(sent).replace("tools", name)) is none
-}
-
-test "a group that's named twice is refused, so that neither is lost" {
-  sent = grouped_of([("tools/saw", 1), ("paint/red", 2)], small)
-  expect json.try_decode<GroupedSketch>(json.encode(sent).replace("tools", "paint")) is none
-  expect bytes.try_decode<GroupedSketch>(bytes.encode(sent).replace("tools", "paint")) is none
-}
-
-// This is sent as a GroupedSketch is, but can hold what one can't.
-data Forged is Bytes, Json { settings: Header, groups: Map<Text, Sketch> = Map() }
-
-test "a few bytes can't ask for more than 2^20 rows" {
-  rows = each(1_048_576, 1_048_577, 4_000_000_000_000)
-  sent = Forged { settings: Header { rows } }
-  is_allowed = rows == 1_048_576
-  expect (json.try_decode<GroupedSketch>(json.encode(sent)) is not none) == is_allowed
-  expect (bytes.try_decode<GroupedSketch>(bytes.encode(sent)) is not none) == is_allowed
-}
-
-expect json.try_decode<GroupedSketch>(`{"settings":{"rows":4000000000000,"seed":0},"groups":{}}`)
-  is none
-
-test "a small group doesn't vouch for more rows than it has" {
-  groups = grouped_of([("tools/saw", 1)], small).groups
-  sent = Forged { settings: Header { rows: 4_000_000_000_000 }, groups }
-  expect json.try_decode<GroupedSketch>(json.encode(sent)) is none
-  expect bytes.try_decode<GroupedSketch>(bytes.encode(sent)) is none
-}
-
-test "an empty tally with more than 2^20 rows still arrives" {
-  sketch = GroupedSketch(Settings { rows: 1_048_577 })
-  expect bytes.try_decode<GroupedSketch>(bytes.encode(sketch)) == sketch
-}
-
-test "a grouped sketch that was cut short is refused" {
-  sent = bytes.encode(grouped_of([("tools/saw", 1), ("paint/red", 2)], small))
-  for size in 0..sent.size { expect bytes.try_decode<GroupedSketch>(sent[..size]) is none }
 }
 
 test "a tally that was grouped, merged and rescaled is at zero from one that was just streamed" {

@@ -84,35 +84,3 @@ pub fn seed_of(bits: Bits, near: Near) -> u64 {
     :over => power + 1
   }
 }
-
-// How a tool prints a float that's a whole number, as in 1200, 1200.0 or 1.2e3.
-pub type Notation = whole | with_point | scientific
-
-// Returns JSON as a tool would that reads each bare number as the nearest 64-bit float. No string
-// in it may have an escaped quote.
-pub fn through_floats(text: Str, notation: Notation = :whole) -> Text {
-  var out = "", digits = "", is_quoted = false
-  for c in text.chars {
-    if c.is_digit() and not is_quoted {
-      digits.push_char(c)
-      continue
-    }
-
-    if digits.to_float() is some(number) { out.add(printed(number, notation)) }
-    digits.clear()
-    if c == '"' { is_quoted = not is_quoted }
-    out.push_char(c)
-  }
-
-  out
-}
-
-// As Java does, a tool only turns to scientific notation from ten million up.
-fn printed(number: F64, notation: Notation) -> Text {
-  digits = number.to_fixed(0)
-  match notation {
-    :whole => digits
-    :scientific if digits.size > 7 => "{digits[..1]}.{digits[1..]}e{digits.size - 1}"
-    else => "{digits}.0"
-  }
-}

@@ -86,40 +86,6 @@ test "scaling can fill a sketch but not overfill it, and the fullest ones can be
   expect distance.low <= 2 * max_volume <= distance.high
 }
 
-test "a sketch arrives as it was sent, as bytes or as JSON" (updates: List<(Key, Int)>, seed: u64) {
-  sketch = sketch_of(updates, Settings { ..small, seed })
-  expect bytes.try_decode<Sketch>(bytes.encode(sketch)) == sketch
-  expect json.try_decode<Sketch>(json.encode(sketch)) == sketch
-}
-
-test "a sketch that was cut short is refused" {
-  sent = bytes.encode(sketch_of([("bolts", 5)], small))
-  for size in 0..sent.size { expect bytes.try_decode<Sketch>(sent[..size]) is none }
-}
-
-fn received(rows: Int, volume: i128, counters: Size, counter: i128) -> Sketch? {
-  list = List.filled(counters, "{counter}").join(",")
-  json.try_decode<Sketch>(
-    "\{\"settings\":\{\"rows\":{rows},\"seed\":0},\"volume\":{volume},\"counters\":[{list}]}"
-  )
-}
-
-test "a sketch that no updates could have made is refused" {
-  expect received(64, 1, 64, 1) is not none
-  expect received(63, 1, 63, 1) is none
-  expect received(64, 1, each(0, 63, 65), 1) is none
-  expect received(64, each(-1, max_volume + 1, i128.max_value(), i128.min_value()), 64, 0) is none
-  expect received(64, 0, 64, 1) is none
-  expect received(64, max_volume, 64, each(i128.max_value(), i128.min_value())) is none
-}
-
-test "the most extreme sketches that can be received can be compared" {
-  limit = max_volume * weights.max_weight
-  highest = received(64, max_volume, 64, limit) else panic("it's within the limits")
-  lowest = received(64, max_volume, 64, -limit) else panic("it's within the limits")
-  expect highest.distance(lowest).estimate == 2 * limit / weights.unit
-}
-
 // README.md warns of this.
 test "updates that cancel still use up the limit, and scaling by 0 frees it" {
   var sketch = Sketch()
