@@ -22,8 +22,5 @@
 - A message has only the first version's fields, and one that leaves out the rows or the seed is read as having the default. Its room and longest key are the last two numbers in each sketch's `counters`, and are left out if they're both the defaults.
 - In JSON, a seed is read from digits, bare or in quotes. One under 2^53 may also have a point or an exponent. A larger bare seed that a tool rounded to other digits can't be told from a true one.
 - Equal tallies are undecided against a tolerance of 0, since their range includes it. To test for equality, see whether the estimate is 0.
-- The limit of 10^22 is on the updates, so those that cancel each other still count toward it. A grouped sketch has that limit for each group, and for the whole when `whole` is called.
-- A key with no slash is in the group "".
 - There's no limit on the number of groups, and a sketch may be started with any number of rows that can be counted.
 - A grouped sketch with more than 2^20 rows, with room, or with a longest key other than 64 starts with an empty group "", so that it can be sent before it has any updates. A grouped copy has all of its original's groups, even such a "" that its own settings wouldn't have started with.
-- There's no most central of no sketches, so that gives none.

@@ -1,7 +1,12 @@
 # tallygap
-A Stet package that tells how far apart two huge keyed tallies are, without their being exchanged. Each side streams its increases and decreases into a sketch of about 8 KB. Two sketches give an estimate of the *gap*, which is the sum over all keys of the absolute difference between their quantities. Larger sketches can also name the keys that differ, if those are few.
+This Stet package tells how far apart two huge tallies are, without their being exchanged. A *tally* is a quantity for each of many keys, such as a warehouse's stock of each item. The *gap* between two tallies is the sum, over all keys, of the absolute difference between their quantities.
 
-Add it to a project with `stet add PATH_TO_THIS_FOLDER local/tallygap`.
+Each side streams its increases and decreases into a *sketch*, which takes about 8 KB to send, even for millions of keys. Two sketches give an estimate of the gap, and say whether it's clearly above a tolerance. Larger sketches can also name the keys that differ, if those are few.
+
+If you already use the package, see "Upgrading from an earlier release" at the end.
+
+## Comparing two tallies
+Add the package to your project with `stet add PATH_TO_THIS_FOLDER local/tallygap`. Then put this in src/main.stet, and run it with `stet run src/main.stet`.
 
 ```stet
 import bytes
@@ -19,13 +24,25 @@ fn main() {
 
   gap = here.distance(received)  // The true gap is 600 + 400.
   Console.print("{gap.estimate}, and 99% surely from {gap.low} to {gap.high}")
-  Console.print(here.compare(received, 500).name)  // above
+  Console.print(here.compare(received, 500).name)
 }
 
 data NotASketch {}
 ```
 
-demo/main.stet shows groups, rescaling and the most central sketch too. Build it with `stet build demo/main.stet -o tmp/demo`.
+It prints:
+
+```text
+949, and 99% surely from 844 to 1116
+above
+```
+
+The first line estimates the gap, and gives a range that holds the true one 99 times in 100. The second says that this whole range is above the tolerance of 500.
+
+demo/main.stet shows groups, rescaling and the most central sketch too. In this package's folder, build it with `stet build demo/main.stet -o tmp/demo`.
+
+## The calls
+A sketch has four settings, and two sketches can only be compared if they have the same ones. More `rows` make an estimate more accurate. The `seed` chooses the sketch's random numbers. The `room` is how many differing keys it should be able to name, and `longest_key` is the longest that it can name.
 
 | Call | What it does |
 |-|-|
@@ -37,14 +54,23 @@ demo/main.stet shows groups, rescaling and the most central sketch too. Build it
 | `a.merge(b)` | Adds one tally to another, so that shards or cores can each keep a sketch. |
 | `a.scaled(factor)` | Multiplies every quantity by a whole number. For 1.5 times `a` against `b`, compare `a.scaled(3)` with `b.scaled(2)`, which gives twice that gap. |
 | `a.shrunk(settings)` | Returns a copy with smaller settings, and leaves `a` as it is. See "Sending a smaller copy". |
-| `most_central(sketches)` | Returns the position of the one with the least total distance to the others, by its estimates. A tie goes to the one that the most sketches are at zero from, and then to the first. Its time grows with the cube of their number. |
-| `try_decode<T>(saved)` | Reads a sketch, or any value that holds some, from bytes that any release wrote. `try_decode_at` reads one value among several. See "Saving and sending". |
-| `GroupedSketch(settings)` | Keeps a sketch for each group, where "tools/saw" is in the group "tools". Its keys are text. It has `add`, `merge`, `scaled`, `shrunk` and `differing_keys`, and `whole()` gives the plain sketch of all its keys. Each group costs as much as a whole sketch, which is 16 KB of memory by default, so keep them few. |
+| `most_central(sketches)` | Returns the position of the one with the least total distance to the others, by its estimates. A tie goes to the one that the most sketches are at zero from, and then to the first. It returns none if there are no sketches. Its time grows with the cube of their number. |
+| `try_decode<T>(saved)` | Reads a sketch, or any value that holds some, from bytes, and returns none if they aren't one. `try_decode_at` reads one value among several. See "Saving and sending". |
+| `GroupedSketch(settings)` | Keeps a sketch for each group, where "tools/saw" is in the group "tools", and a key with no slash is in the group "". Its keys are text. It has `add`, `merge`, `scaled`, `shrunk` and `differing_keys`, and `whole()` gives the plain sketch of all its keys. Each group costs as much as a whole sketch, which is 16 KB of memory by default, so keep them few. |
 | `a.split(b, confidence)` | Lists the groups that differ, each with its distance, largest first. Each is estimated by itself, so they only roughly add up to the whole estimate, and the confidence is that of each range alone. |
 
-Sketches with different settings fail with `Mismatch`, and no call shrinks one unasked. Its `ours` and `theirs` are the two settings, seeds and all, but its text only says whether the seeds differ. A sketch fails with `TooLarge` if the sizes of its updates would add up to more than 10^22.
+## Limits and warnings
+Sketches with different settings fail with `Mismatch`, and no call shrinks one unasked. Its `ours` and `theirs` are the two settings, seeds and all, but its text only says whether the seeds differ.
+
+A call fails with `TooLarge`, and changes nothing, if the sizes of a sketch's updates would add up to more than 10^22. A sketch's `volume` is that sum so far. A grouped sketch has the limit for each group, and for all of them together when you call `whole()`.
+
+**Updates that cancel still use up the 10^22.** A key that goes up by 10^18 and down again, 5,000 times over, fills a sketch whose tally is empty. A copy frees none of it, so the tally then has to be streamed into a new sketch.
+
+**Look at a received sketch's `volume` before you merge it.** A merge adds that to your own, a sender can forge it, and a merge can't be undone. A forged sketch can be at a distance of zero from an empty one, and still leave yours too full for any more updates. For a grouped sketch, look at `whole().volume`, and treat a `TooLarge` from that call as too much.
 
 **A grouped sketch reveals its groups.** Every grouped message, with room or without, has the name of every group that ever had an update, in plain text, and the total size of that group's updates. That's so even if they've canceled out. So keep anything private, such as an e-mail address, out of the part of a key before its first slash.
+
+**Chosen keys can hide a gap.** Someone who knows the seed can find, in seconds, two keys that a sketch can't tell apart, and then move any quantity between them at a distance of zero. So if others choose your keys, use a random seed, and keep it and the sketches from them.
 
 ## Accuracy and cost
 The error is a share of the gap, however large the tallies are.
@@ -58,8 +84,6 @@ The error is a share of the gap, however large the tallies are.
 The times are for one core of a server, and the sizes for three million keys. The confidence is over the choice of seed. So comparing the same tallies again repeats the same error, and a second opinion needs another seed.
 
 A tally that at least half of the sketches share is always the most central, and if two each have half, the first sketch is. With fewer that agree, **one far-off tally can hide small differences among the others**, since the error in the distances to it is larger than they are. So with one good replica, one stray and one that was wiped, either of the first two may be chosen. Before you restore from the choice, look at the distances.
-
-Someone who knows the seed can find, in seconds, two keys that a sketch can't tell apart, and then move any quantity between them at a distance of zero. So if others choose your keys, use a random seed, and keep it and the sketches from them.
 
 ## Naming the keys that differ
 Give both sketches `room` for the number of keys that may differ.
@@ -80,12 +104,20 @@ fn main() {
   }
 
   for gap in keys {
-    Console.print("{gap.key.utf8_lossy()}: {gap.amount}")  // bolts: 600, and then nuts: -400
+    Console.print("{gap.key.utf8_lossy()}: {gap.amount}")
     there.add(gap.key, Int.of(gap.amount) else panic("this has to be added in pieces"))
   }
 
-  Console.print("{here.distance(there).estimate}")  // 0
+  Console.print("{here.distance(there).estimate}")
 }
+```
+
+It prints:
+
+```text
+bolts: 600
+nuts: -400
+0
 ```
 
 - An amount is the first's quantity less the second's. It's an i128, so one that's too large for an Int has to be added in pieces. The largest comes first, ignoring its sign, and ties go by the keys' bytes.
@@ -108,15 +140,9 @@ fn main() {
 These are for 1,024 rows and three million keys of 64 bytes, with quantities of up to a million. Larger quantities take more bytes, but room for 100 never takes 90 KB. The time to list grows with the number of keys listed times the rows. A grouped sketch costs this much for each group, and one with room always has the group "".
 
 ## Saving and sending
-Write a sketch, alone or inside your own data, with `bytes.encode` or `json.encode`.
+Write a sketch, alone or inside your own data, with `bytes.encode` or `json.encode`. Read bytes with this package's `try_decode`, and JSON with `json.try_decode`. A message has no checksum, so noticing damage is left to whatever carries it.
 
-In JSON, a seed of 2^53 or more is in quotes, as the counters are, so a tool that reads numbers as floating point leaves a sketch as it is. Earlier releases read that too, but they write every seed bare, so keep their JSON away from such tools. A bare `Settings` in a record of yours has a bare seed as well.
-
-**Read bytes with this package's `try_decode`, in place of `bytes.try_decode`.** That one returns none for a list, an array or a queue of sketches that was saved before there was room, and for anything that holds one. This one reads them as they were saved, with no room and a longest key of 64. It can't help with a store's rows, which the store reads by itself.
-
-If your project has run `stet accept` on a type that holds a sketch, an upgrade may stop its build with `old-bytes` until you run a command that the error gives. Choose `TYPE:same` where it's offered, since sketches are read as they were. For a type that holds such a list, it only offers `TYPE:lost`. That deletes nothing, and `try_decode` still reads the old bytes.
-
-Releases from before there was room read a sketch if it has no room and a longest key of 64, and refuse any other. They don't read a bare `Settings` that's in a record of yours, as bytes.
+In JSON, a seed of 2^53 or more is in quotes, as the counters are, so a tool that reads numbers as floating point leaves a sketch as it is. A bare `Settings` in a record of yours has no quotes around its seed, so keep that JSON away from such tools.
 
 ## Sending a smaller copy
 A site with large settings can send a small copy for its daily check, or to a site that hasn't moved to those settings yet. It needs no tally.
@@ -135,10 +161,16 @@ fn main() {
   message = bytes.encode(site.shrunk(Settings {}))
   received = tallygap.try_decode<Sketch>(message) else fail NotASketch {}
 
-  Console.print(head_office.compare(received, 2000).name)  // below
+  Console.print(head_office.compare(received, 2000).name)
 }
 
 data NotASketch {}
+```
+
+It prints:
+
+```text
+below
 ```
 
 A copy is an ordinary sketch, with the counters that one started with its settings would have, and it has used as much of its 10^22 as the original. It needs the same seed and no more rows, and one of these:
@@ -172,7 +204,8 @@ A sketch's *counters* are its rows and its table of keys. A *real* sketch is one
 Updates and messages:
 - `add`, `merge`, `scaled` and `whole` are exact, for plain and grouped sketches. They're refused only for other settings or past the limit of 10^22, and then change nothing.
 - An update goes to its key's group and no other.
-- Every sketch, plain or grouped, reads back unchanged from its own bytes. It does from its JSON too, apart from one step that's only tested: how the seed's digits are put in the text and found there.
+- Every sketch, plain or grouped, reads back unchanged from its own bytes.
+- It reads back from its JSON too, but for one part that's only tested: the few lines that put the seed's digits in the text, bare or in quotes, and pick them out again. The prover can't follow a message that uses those, so the proof is about a model of it, with the same fields and a seed that Stet's own JSON library spells. It covers turning a sketch into a message and back, every other field, and reading the seed from its digits. Every rule here about a real sketch that was sent as JSON rests on that test.
 - `distance`, `compare`, `differing_keys`, `merge`, `split` and `most_central` refuse sketches with different settings.
 - A mismatch's text doesn't depend on what the seeds are, only on whether they differ.
 - With valid settings and a valid confidence, no call on a sketch panics or overflows, and `differing_keys` always ends. That reading a bad message never panics is only tested.
@@ -214,12 +247,25 @@ The laws that span several calls are in laws/, by subject, and the other claims 
 - That `add` and `merge` stay quick however many groups a sketch already has.
 - That a forged, damaged or cut message is read or refused without a panic.
 - The default settings and confidence, and what a failure says.
-- That a sketch is written and read as it was in the first version, apart from a seed's quotes, or with room as it was when that was added (golden/).
-- That a sketch reads back unchanged from its JSON, even after a tool has read its numbers as floating point.
-- That sketches inside lists and other data cross to and from earlier releases.
+- That a sketch's real JSON, with its seed's own spelling, is the proved model's byte for byte, and reads back as that does.
+- That a sketch's JSON reads back after a tool has read its numbers as floating point.
+- That messages stay the same from release to release, apart from a seed's quotes. See "Upgrading from an earlier release".
 
 ## What's checked as it runs
 - Each list is checked against every row and cell of both sketches before it's returned, and a group's keys are checked to be text and its own. If that fails, there's no list. The proof that a list accounts for the whole difference rests on this check.
 - A received sketch is refused if its size, its counters or its groups' settings are outside their limits, or if a group's name is repeated or has a slash. A grouped sketch with no groups is refused if it asks for more than 2^20 rows, and can't ask for room, so a short message can't make `whole` or `split` use up the memory. There's no checksum, so damage within those limits isn't noticed.
 - A copy with less room is refused with `Mismatch` if cells add up to more than a real sketch's could. Only a forged or damaged sketch's can.
 - A confidence that isn't between 0 and 1, fewer than 64 rows, a negative room or longest key, or settings that need over 2^56 counters, panics.
+
+## Upgrading from an earlier release
+You only need this section if you have data that an earlier release saved, or exchange sketches with a site that runs one. The earliest releases had only `rows` and `seed` as settings, and couldn't name keys. They're called the releases *from before there was room*. Their sketches are read today as having no room and a longest key of 64.
+
+**Read bytes with this package's `try_decode`, in place of `bytes.try_decode`.** That one returns none for a list, an array or a queue of sketches that was saved before there was room, and for anything that holds one. This one reads them as they were saved. It can't help with a store's rows, which the store reads by itself. The one old message that's refused is the first version's empty grouped sketch with more than 2^20 rows.
+
+**An upgrade may stop your build.** If your project has run `stet accept` on a type that holds a sketch, you may get `old-bytes` until you run a command that the error gives. Choose `TYPE:same` where it's offered, since sketches are read as they were. For a type that holds a list from before there was room, it only offers `TYPE:lost`. That deletes nothing, and `try_decode` still reads the old bytes.
+
+**Releases from before there was room can't read everything.** They read a sketch if it has no room and a longest key of 64, and refuse any other, so send them a copy with those settings. They don't read a bare `Settings` that's in a record of yours, as bytes.
+
+**Earlier releases' JSON can be rounded.** They read a seed that's in quotes, but they write every seed bare, so keep their JSON away from tools that read numbers as floating point.
+
+That old messages are read, and that earlier releases read today's, is only tested. The tests use files that those releases wrote, which are in golden/, and copies of the first version's types. They cover a sketch alone, with room, and inside lists and other data.
