@@ -197,6 +197,7 @@ pub fn GroupedSketch.split(
   var gaps = List<GroupGap>()
   names = Set.of(@groups.keys() + other.groups.keys())
   for group in names {
+    // Only groups that are done are listed, which is why none is listed twice.
     invariant every gap in gaps { not _rest.has(gap.group) }
     invariant gaps.all_distinct(gap => gap.group)
     invariant every name: Text {

@@ -112,6 +112,7 @@ proof fn source_splits(position: Int, width: Int, places: Int, layers: Int, laye
   claim source / width == part * (layers * places) + layer * places + place
   claim source / width / (layers * places) == part
 
+  // A position is a whole number of parts, and then a place within one.
   index_splits(part, place * width + position % width, size)
 }
 

@@ -65,6 +65,7 @@ proof fn layers_hold_part_of_the_tally(
     layers_hold_part_of_the_tally(updates[..updates.size - 1], ours, wanted, position, count)
     product_is_bounded(last.change, key_weight(wanted, last.key, wanted.rows + position))
     if last.key.size <= Size.max_items() {
+      // The key is in one of the layers, so all of them together have its weight.
       cells.a_key_is_in_one_layer(table, smaller, last.key, position, 0)
     }
   }

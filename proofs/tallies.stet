@@ -37,6 +37,7 @@ proof fn equal_tallies_project_alike(
     prove every update in our_rest + their_rest {
       quantity(our_rest, update.key) == quantity(their_rest, update.key)
     } by {
+      // Neither side's quantity of another key changes.
       other_keys_are_kept(ours, first.key, update.key)
       other_keys_are_kept(theirs, first.key, update.key)
     }
